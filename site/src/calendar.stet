@@ -1,0 +1,34 @@
+// A snapshot is taken every Friday, and thirteen of them make a quarter.
+import time
+
+pub const weeks_in_quarter = 13
+
+const first_year = 2025
+const first_friday = time.Date { year: first_year, month: 1, day: 3 }
+
+// Weeks and quarters are both counted from 0, which is when the records begin.
+pub type Week = Size
+pub type Quarter = Size
+
+pub fn quarter_of(week: Week) -> Quarter { week / weeks_in_quarter }
+
+pub fn first_week(quarter: Quarter) -> Week { quarter * weeks_in_quarter }
+
+pub fn last_week(quarter: Quarter) -> Week { first_week(quarter) + weeks_in_quarter - 1 }
+
+// The two snapshots that are compared. They're in order, and in the same quarter.
+pub data Span { from: Week, to: Week } where from <= to and quarter_of(from) == quarter_of(to)
+
+pub fn Span.quarter(self) -> Quarter { quarter_of(@to) }
+
+pub fn quarter_name(quarter: Quarter) -> Text { "Q{quarter % 4 + 1} {first_year + quarter / 4}" }
+
+// Names the Friday that ends a week, as in "Oct 30".
+pub fn day_name(week: Week) -> Text {
+  friday = first_friday.plus_days(week * 7) else panic("the week is beyond the calendar")
+  "{time.month_names[friday.month - 1].first_bytes(3)} {friday.day}"
+}
+
+expect quarter_name(3) == "Q4 2025" and quarter_name(4) == "Q1 2026"
+expect day_name(first_week(7)) == "Oct 2" and day_name(last_week(7)) == "Dec 25"
+expect quarter_of(12) == 0 and quarter_of(13) == 1

@@ -1,0 +1,91 @@
+// A deal, and what each weekly snapshot says about it.
+import ./calendar { Week, quarter_of }
+
+pub type Dollars = Size
+
+// `team_percent` is the chance of closing this quarter that the team gives a deal at each stage.
+pub table Stage | label: Str  | team_percent: Size {
+  discovery     | "Discovery" | 15
+  demo          | "Demo"      | 35
+  proposal      | "Proposal"  | 60
+  contract      | "Contract"  | 85
+}
+
+pub table Owner | label: Str {
+  amara         | "Amara Obi"
+  dev           | "Dev Raman"
+  hana          | "Hana Sato"
+  ines          | "Inês Duarte"
+  marcus        | "Marcus Bell"
+  tom           | "Tom Lindqvist"
+}
+
+pub type LossReason = rival | price | no_decision
+pub type Outcome = won | lost(LossReason)
+
+// What the salesperson had written down on one Friday. `due` is the week they promised to close in.
+pub data Entry { stage: Stage, amount: Dollars, due: Week }
+
+// There's an entry for each week from `opened` on. If the deal has an outcome, that came in the
+// week of its last entry, so a deal can't close twice or change after it has closed.
+pub data Deal {
+  account: Text,
+  owner: Owner,
+  opened: Week,
+  entries: List<Entry>,
+  outcome: Outcome? = none,
+} where entries.size > 0
+
+pub type Status = open | won(week: Week) | lost(LossReason)
+
+// A deal as one snapshot shows it.
+pub data Standing { stage: Stage, amount: Dollars, due: Week, status: Status }
+
+// Returns none if the deal hadn't been opened yet. The other rules see deals through this.
+pub fn Deal.at(self, week: Week) -> Standing? {
+  claim (result is none) == (week < @opened)
+
+  // An outcome shows from the week in which it came, and never before.
+  claim if result is some(standing) {
+    (standing.status is :open) == (@outcome is none or week < @opened + @entries.size - 1)
+  }
+
+  if week < @opened { return none }
+  last = @entries.size - 1
+  age = min(week - @opened, last)
+  status: Status = match @outcome {
+    some(:won) if age == last => :won(@opened + last)
+    some(:lost(reason)) if age == last => :lost(reason)
+    else => :open
+  }
+
+  entry = @entries[age]
+  Standing { stage: entry.stage, amount: entry.amount, due: entry.due, status }
+}
+
+// Returns the deal's standing if it was expected that week: open, and due by the quarter's end.
+pub fn Deal.expected_at(self, week: Week) -> Standing? {
+  standing = try @at(week)
+  if standing.status is :open and quarter_of(standing.due) <= quarter_of(week) {
+    standing
+  } else {
+    none
+  }
+}
+
+pub fn Deal.expected_amount(self, week: Week) -> Dollars { @expected_at(week)?.amount else 0 }
+
+// The money that one snapshot expects its quarter still to bring in.
+pub fn expected_total(deals: [Deal], week: Week) -> Int {
+  deals.sum(deal => deal.expected_amount(week))
+}
+
+// Counts the times that the close date had been moved later by `week`, in the deal's whole life.
+pub fn Deal.postponements(self, week: Week) -> Int {
+  var count = 0
+  for age in 1..min(@entries.size, week - @opened + 1) {
+    if @entries[age].due > @entries[age - 1].due { count += 1 }
+  }
+
+  count
+}

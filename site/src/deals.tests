@@ -1,0 +1,26 @@
+import ./examples { deal, entry }
+
+test "a snapshot shows a deal as it stood that week" {
+  won = deal(2, [entry(100, 8), entry(120, 8), entry(90, 8)], outcome: :won)
+  expect won.at(1) is none
+  expect won.at(3) == Standing { stage: :demo, amount: 120, due: 8, status: :open }
+  expect won.at(4) == Standing { stage: :demo, amount: 90, due: 8, status: :won(4) }
+  expect won.at(5000) == won.at(4)
+}
+
+test "expected money is what's open and due by the quarter's last week, or overdue" {
+  deals = [
+    deal(14, [entry(1, 25)]),
+    deal(14, [entry(20, 26)]),
+    deal(10, [entry(300, 12)]),
+    deal(14, [entry(4000, 20)], outcome: :won),
+    deal(14, [entry(50_000, 20)], outcome: :lost(:price)),
+    deal(16, [entry(600_000, 20)]),
+  ]
+  expect expected_total(deals, 15) == 301
+}
+
+test "only a later close date is a postponement, and only once it has happened" {
+  slipping = deal(3, [entry(1, 6), entry(1, 8), entry(1, 7), entry(1, 7), entry(1, 20)])
+  expect [0, 3, 4, 6, 7, 90].map(week => slipping.postponements(week)) == [0, 0, 1, 1, 2, 2]
+}
