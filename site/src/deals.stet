@@ -80,6 +80,11 @@ pub fn expected_total(deals: [Deal], week: Week) -> Int {
   deals.sum(deal => deal.expected_amount(week))
 }
 
+// Says whether the deal was won in a week from `since` to `week`, including both.
+pub fn Deal.was_won(self, since: Int, week: Week) -> Bool {
+  @at(week) is some(standing) and standing.status is :won(won_in) and won_in >= since
+}
+
 // Counts the times that the close date had been moved later by `week`, in the deal's whole life.
 pub fn Deal.postponements(self, week: Week) -> Int {
   var count = 0

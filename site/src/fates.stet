@@ -1,0 +1,139 @@
+// Follows each deal from one snapshot to another, and gives it exactly one fate.
+import ./calendar { Span, Week, quarter_of }
+import ./deals { Deal, Dollars, Owner, Stage, Standing }
+
+// How a deal came to be part of the quarter.
+pub type Origin = expected | new | pulled_in
+
+pub table Fate | label: Str {
+  won          | "Won"
+  open         | "Still expected"
+  pushed       | "Pushed out"
+  lost         | "Lost"
+}
+
+// Each fate is divided into details, which say more about how it came about.
+pub table Detail | fate: Fate | label: Str {
+  on_time        | :won       | "Won on time"
+  late           | :won       | "Won after a delay"
+  advanced       | :open      | "Moved up a stage"
+  stalled        | :open      | "No progress"
+  next_quarter   | :pushed    | "To next quarter"
+  further        | :pushed    | "Even further out"
+  rival          | :lost      | "Lost to a rival"
+  price          | :lost      | "Lost on price"
+  no_decision    | :lost      | "Buyer went quiet"
+}
+
+// What happened to one deal, which is named by its position in the list of deals. `stage` and
+// `before` are from the first snapshot of the span in which it counted, and `after` is from the
+// last.
+pub data Move {
+  deal: Size,
+  owner: Owner,
+  origin: Origin,
+  detail: Detail,
+  stage: Stage,
+  before: Dollars,
+  after: Dollars,
+  postponements: Int,
+}
+
+pub fn Move.fate(self) -> Fate { @detail.fate }
+
+// A deal is followed if any snapshot of the span expected it, or if it was won along the way.
+pub spec fn is_followed(deal: Deal, span: Span) -> Bool {
+  deal.was_won(span.from + 1, span.to)
+    or any week in span.from..=span.to { deal.expected_at(week) is not none }
+}
+
+pub fn compare(deals: [Deal], span: Span) -> List<Move> {
+  // No deal is dropped, and none is counted twice.
+  claim every i, deal in deals {
+    result.count(move => move.deal == i) == if is_followed(deal, span) { 1 } else { 0 }
+  }
+
+  claim every move in result {
+    move.deal < deals.size and follow(deals[move.deal], move.deal, span) == move
+  }
+
+  var moves = List<Move>()
+  for position, deal in deals {
+    invariant every i, other in deals {
+      moves.count(move => move.deal == i)
+        == if i < position and is_followed(other, span) { 1 } else { 0 }
+    }
+
+    if follow(deal, position, span) is some(move) { moves.push(move) }
+  }
+
+  moves
+}
+
+pub fn follow(deal: Deal, position: Size, span: Span) -> Move? {
+  claim (result is not none) == is_followed(deal, span)
+
+  // The fate and the final size are those that the later snapshot shows.
+  claim if result is some(move) {
+    deal.at(span.to) is some(last)
+      and move.deal == position
+      and move.after == last.amount
+      and match move.fate() {
+        :won => deal.was_won(span.from + 1, span.to)
+        :lost => last.status is :lost(_)
+        :open => last.status is :open and quarter_of(last.due) <= span.quarter()
+        :pushed => last.status is :open and quarter_of(last.due) > span.quarter()
+      }
+  }
+
+  // A deal that the earlier snapshot expected starts at the size that it had there.
+  claim if result is some(move) {
+    match deal.expected_at(span.from) {
+      some(first) => move.origin == :expected and move.before == first.amount
+      none => move.origin != :expected
+    }
+  }
+
+  joined = try first_counted(deal, span)
+  (first, last) = (try deal.at(joined), try deal.at(span.to))
+  origin: Origin = if joined == span.from {
+    :expected
+  } else if deal.opened > span.from {
+    :new
+  } else {
+    :pulled_in
+  }
+
+  postponements = deal.postponements(span.to)
+  Move {
+    deal: position,
+    owner: deal.owner,
+    origin,
+    detail: detail_of(first, last, span, postponements),
+    stage: first.stage,
+    before: first.amount,
+    after: last.amount,
+    postponements,
+  }
+}
+
+fn first_counted(deal: Deal, span: Span) -> Week? {
+  for week in span.from..=span.to {
+    if deal.expected_at(week) is not none or deal.was_won(span.from + 1, week) { return week }
+  }
+
+  none
+}
+
+fn detail_of(first: Standing, last: Standing, span: Span, postponements: Int) -> Detail {
+  quarters_late = quarter_of(last.due) - span.quarter()
+  match last.status {
+    :won(_) => if postponements == 0 { :on_time } else { :late }
+    :lost(:rival) => :rival
+    :lost(:price) => :price
+    :lost(:no_decision) => :no_decision
+    :open if quarters_late > 1 => :further
+    :open if quarters_late == 1 => :next_quarter
+    :open => if Int(last.stage) > Int(first.stage) { :advanced } else { :stalled }
+  }
+}

@@ -1,0 +1,43 @@
+import ./examples { deal, entry }
+
+const span = Span { from: 2, to: 4 }
+
+fn story(followed: Deal) -> Text {
+  move = follow(followed, 0, span) else return "left out"
+  "{move.origin.name} {move.before} > {move.detail.name} {move.after}"
+}
+
+test "a deal that's resized still has just one fate" {
+  expect story(deal(2, [entry(100, 9), entry(80, 9)], outcome: :won)) == "expected 100 > on_time 80"
+  expect story(deal(2, [entry(100, 9), entry(130, 13)])) == "expected 100 > next_quarter 130"
+}
+
+test "the later snapshot decides the fate, whatever came between or afterward" {
+  pushed_then_lost = deal(2, [entry(5, 9), entry(5, 20), entry(5, 20)], outcome: :lost(:rival))
+  pushed_and_back = deal(2, [entry(5, 9), entry(5, 20), entry(5, 12)])
+  won_afterward = deal(3, [entry(5, 9), entry(5, 9, stage: :contract), entry(5, 9)], outcome: :won)
+  expect story(pushed_then_lost) == "expected 5 > rival 5"
+  expect story(pushed_and_back) == "expected 5 > stalled 5"
+  expect story(won_afterward) == "new 5 > advanced 5"
+}
+
+test "a deal that came and went between the snapshots is followed too" {
+  expect story(deal(3, [entry(5, 9), entry(6, 26)])) == "new 5 > further 6"
+  expect story(deal(3, [entry(5, 9), entry(5, 10)], outcome: :won)) == "new 5 > late 5"
+}
+
+test "a deal from a later quarter is pulled in by a new date, or by an early win" {
+  expect story(deal(2, [entry(5, 20), entry(7, 12), entry(8, 12)])) == "pulled_in 7 > stalled 8"
+  expect story(deal(2, [entry(5, 20), entry(7, 20)], outcome: :won)) == "pulled_in 7 > on_time 7"
+}
+
+test "deals that had already closed, or that belong to a later quarter, are left out" {
+  expect story(deal(2, [entry(5, 9)], outcome: :won)) == "left out"
+  expect story(deal(2, [entry(5, 13), entry(5, 13)], outcome: :lost(:price))) == "left out"
+  expect story(deal(5, [entry(5, 9)])) == "left out"
+}
+
+test "a snapshot that's compared with itself leaves every deal where it was" {
+  moves = compare([deal(0, [entry(1, 40)]), deal(0, [entry(5, 9)])], Span { from: 3, to: 3 })
+  expect moves.map(move => (move.deal, move.fate(), move.before, move.after)) == [(1, :open, 5, 5)]
+}
