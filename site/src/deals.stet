@@ -1,5 +1,5 @@
 // A deal, and what each weekly snapshot says about it.
-import ./calendar { Week, quarter_of }
+import ./calendar { Week, first_week, quarter_of }
 
 pub type Dollars = Size
 
@@ -84,6 +84,13 @@ pub fn expected_total(deals: [Deal], week: Week) -> Int {
 pub fn Deal.was_won(self, since: Int, week: Week) -> Bool {
   @at(week) is some(standing) and standing.status is :won(won_in) and won_in >= since
 }
+
+// What the deal had brought in for the quarter that `week` is in, by that week.
+pub fn Deal.won_amount(self, week: Week) -> Dollars {
+  if @was_won(first_week(quarter_of(week)), week) { @at(week)?.amount else 0 } else { 0 }
+}
+
+pub fn won_total(deals: [Deal], week: Week) -> Int { deals.sum(deal => deal.won_amount(week)) }
 
 // Counts the times that the close date had been moved later by `week`, in the deal's whole life.
 pub fn Deal.postponements(self, week: Week) -> Int {

@@ -1,6 +1,7 @@
 // Short ways for tests to write deals by hand.
 import ./calendar { Week }
 import ./deals { Deal, Dollars, Entry, Outcome, Owner, Stage }
+import ./fates { Detail, Move, Origin }
 
 pub fn entry(amount: Dollars, due: Week, stage: Stage = :demo) -> Entry {
   Entry { stage, amount, due }
@@ -13,4 +14,16 @@ pub fn deal(
   owner: Owner = :amara,
 ) -> Deal {
   Deal { account: "Acme", owner, opened, entries, outcome }
+}
+
+pub fn move(
+  before: Dollars,
+  detail: Detail,
+  after: Dollars,
+  origin: Origin = :expected,
+  owner: Owner = :amara,
+  stage: Stage = :demo,
+  postponements: Int = 0,
+) -> Move {
+  Move { deal: 0, owner, origin, detail, stage, before, after, postponements }
 }

@@ -47,6 +47,13 @@ pub spec fn is_followed(deal: Deal, span: Span) -> Bool {
     or any week in span.from..=span.to { deal.expected_at(week) is not none }
 }
 
+pub spec fn moves_of(deals: [Deal], span: Span) -> [Move] {
+  if deals.is_empty() { return [] }
+  last = deals.size - 1
+  earlier = moves_of(deals[..last], span)
+  if follow(deals[last], last, span) is some(move) { earlier + [move] } else { earlier }
+}
+
 pub fn compare(deals: [Deal], span: Span) -> List<Move> {
   // No deal is dropped, and none is counted twice.
   claim every i, deal in deals {
@@ -57,8 +64,11 @@ pub fn compare(deals: [Deal], span: Span) -> List<Move> {
     move.deal < deals.size and follow(deals[move.deal], move.deal, span) == move
   }
 
+  claim result == moves_of(deals, span)
+
   var moves = List<Move>()
   for position, deal in deals {
+    invariant moves == moves_of(deals[..position], span)
     invariant every i, other in deals {
       moves.count(move => move.deal == i)
         == if i < position and is_followed(other, span) { 1 } else { 0 }

@@ -1,0 +1,67 @@
+// The money in the flow chart. A change in a deal's size has a ribbon of its own, so the chart's
+// left side can match the earlier snapshot while its right side matches the later one.
+import ./fates { Detail, Fate, Move, Origin }
+
+pub table Source | label: Str {
+  expected       | "Expected"
+  new            | "New deals"
+  pulled_in      | "Pulled in"
+  grew           | "Grew"
+}
+
+pub table Sink | label: Str {
+  won          | "Won"
+  open         | "Still expected"
+  pushed       | "Pushed out"
+  lost         | "Lost"
+  shrank       | "Shrank"
+}
+
+pub table source_of(origin: Origin) -> Source {
+  :expected  => :expected
+  :new       => :new
+  :pulled_in => :pulled_in
+}
+
+pub table sink_of(fate: Fate) -> Sink {
+  :won    => :won
+  :open   => :open
+  :pushed => :pushed
+  :lost   => :lost
+}
+
+// The money that passes through all of the places that are named. So a source alone is one of the
+// chart's bars, a source and a sink are a ribbon, and `Part {}` is the whole chart.
+pub data Part { source: Source? = none, sink: Sink? = none, detail: Detail? = none }
+
+fn Part.carries(self, source: Source, sink: Sink, detail: Detail?) -> Bool {
+  (@source is none or @source == source)
+    and (@sink is none or @sink == sink)
+    and (@detail is none or @detail == detail)
+}
+
+// How much of one deal's money is in this part.
+pub fn Part.share(self, move: Move) -> Int {
+  claim 0 <= result <= max(move.before, move.after)
+
+  (source, sink) = (source_of(move.origin), sink_of(move.fate()))
+  kept = min(move.before, move.after)
+  var share = 0
+  if @carries(source, sink, move.detail) { share += kept }
+  if @carries(source, :shrank, none) { share += move.before - kept }
+  if @carries(:grew, sink, move.detail) { share += move.after - kept }
+  share
+}
+
+// The claims in balance.stet are about this sum, which can't overflow.
+pub spec fn money(part: Part, moves: [Move]) -> Int { moves.sum(move => part.share(move)) }
+
+pub fn Part.total(self, moves: [Move]) -> Int {
+  claim result == money(self, moves)
+
+  moves.sum(move => @share(move))
+}
+
+pub fn Source.total(self, moves: [Move]) -> Int { Part { source: self }.total(moves) }
+
+pub fn Sink.total(self, moves: [Move]) -> Int { Part { sink: self }.total(moves) }
