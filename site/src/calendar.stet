@@ -16,6 +16,11 @@ pub fn first_week(quarter: Quarter) -> Week { quarter * weeks_in_quarter }
 
 pub fn last_week(quarter: Quarter) -> Week { first_week(quarter) + weeks_in_quarter - 1 }
 
+// The week that's as far into `quarter` as `week` is into its own.
+pub fn same_week_in(quarter: Quarter, week: Week) -> Week {
+  first_week(quarter) + week % weeks_in_quarter
+}
+
 // The two snapshots that are compared. They're in order, and in the same quarter.
 pub data Span { from: Week, to: Week } where from <= to and quarter_of(from) == quarter_of(to)
 

@@ -75,6 +75,10 @@ pub fn Deal.expected_at(self, week: Week) -> Standing? {
 
 pub fn Deal.expected_amount(self, week: Week) -> Dollars { @expected_at(week)?.amount else 0 }
 
+pub fn Deal.expected_in_stage(self, stage: Stage, week: Week) -> Dollars {
+  if @expected_at(week) is some(standing) and standing.stage == stage { standing.amount } else { 0 }
+}
+
 // The money that one snapshot expects its quarter still to bring in.
 pub fn expected_total(deals: [Deal], week: Week) -> Int {
   deals.sum(deal => deal.expected_amount(week))

@@ -1,0 +1,54 @@
+// How often deals at a stage had really closed, as far as anyone knew in a given week.
+//
+// A deal's chances depend on how much of the quarter is left. So a week is compared with the same
+// week of each earlier quarter, and a deal has only closed if it was won before that quarter ended.
+import ./calendar { Quarter, Week, first_week, last_week, quarter_of, same_week_in }
+import ./deals { Deal, Stage }
+
+// Of `seen` deals that had been expected, `won` were won in time.
+pub data CloseRate { won: Int, seen: Int } where 0 <= won <= seen
+
+pub fn close_rate(deals: [Deal], stage: Stage, week: Week) -> CloseRate {
+  claim result.seen == deals.sum(deal => record_of(deal, stage, week).seen)
+  claim result.won == deals.sum(deal => record_of(deal, stage, week).won)
+
+  var won = 0, seen = 0
+  for deal in deals {
+    record = record_of(deal, stage, week)
+    won += record.won
+    seen += record.seen
+  }
+
+  CloseRate { won, seen }
+}
+
+// A deal that slipped from one quarter to the next counts in each quarter that expected it.
+pub fn record_of(deal: Deal, stage: Stage, week: Week) -> CloseRate {
+  spec earlier = range_list(0, quarter_of(week))
+  claim result.seen == earlier.count(quarter => closed_in(deal, stage, week, quarter) is not none)
+  claim result.won == earlier.count(quarter => closed_in(deal, stage, week, quarter) == true)
+
+  var won = 0, seen = 0
+  for quarter in 0..quarter_of(week) {
+    is_won = closed_in(deal, stage, week, quarter) else continue
+    seen += 1
+    if is_won { won += 1 }
+  }
+
+  CloseRate { won, seen }
+}
+
+// Returns none unless the deal was expected, at this stage, in the same week of that quarter.
+pub fn closed_in(deal: Deal, stage: Stage, week: Week, quarter: Quarter) -> Bool? {
+  standing = try deal.expected_at(same_week_in(quarter, week))
+  if standing.stage != stage { return none }
+  deal.was_won(first_week(quarter), last_week(quarter))
+}
+
+// A stage that has no history adds nothing to a forecast.
+pub fn CloseRate.applied_to(self, amount: Int) -> Int {
+  require amount >= 0
+  claim 0 <= result <= amount
+
+  if @seen == 0 { 0 } else { amount * @won / @seen }
+}

@@ -1,0 +1,53 @@
+// Two forecasts of a quarter. Both add what's been won to a share of what's still expected, but one
+// takes that share from the team's odds, and the other from history.
+import ./calendar { Week }
+import ./close_rates { CloseRate, close_rate, record_of }
+import ./deals { Deal, Dollars, Stage, won_total }
+import ./hindsight { known_by, sums_ignore_the_future }
+
+// `open` is the money that's expected at this stage.
+pub data StageForecast { key stage: Stage, open: Int, rate: CloseRate } where open >= 0
+
+pub fn StageForecast.by_team(self) -> Int { @open * @stage.team_percent / 100 }
+
+pub fn StageForecast.by_history(self) -> Int { @rate.applied_to(@open) }
+
+pub data Forecast { key week: Week, won: Int, stages: List<StageForecast> }
+
+pub fn Forecast.by_team(self) -> Int { @won + @stages.sum(row => row.by_team()) }
+
+pub fn Forecast.by_history(self) -> Int {
+  // It never forgets money that's been won, and never promises more than there is to win.
+  claim @won <= result <= @won + @stages.sum(row => row.open)
+
+  @won + @stages.sum(row => row.by_history())
+}
+
+pub fn forecast(deals: [Deal], week: Week) -> Forecast {
+  // Every figure can be worked out from records that have had all of the later weeks erased.
+  spec known = known_by(deals, week)
+  claim result.won == known.sum(deal => deal.won_amount(week))
+  claim result.stages.map(row => row.stage) == Stage.all
+  claim every row in result.stages { comes_from(row, known, week) }
+
+  proof sums_ignore_the_future(deals, :discovery, week)
+  Forecast {
+    week,
+    won: won_total(deals, week),
+    stages: Stage.all.map(stage => forecast_stage(deals, stage, week)),
+  }
+}
+
+spec fn comes_from(row: StageForecast, deals: [Deal], week: Week) -> Bool {
+  row.open == deals.sum(deal => deal.expected_in_stage(row.stage, week))
+    and row.rate.seen == deals.sum(deal => record_of(deal, row.stage, week).seen)
+    and row.rate.won == deals.sum(deal => record_of(deal, row.stage, week).won)
+}
+
+fn forecast_stage(deals: [Deal], stage: Stage, week: Week) -> StageForecast {
+  claim result.stage == stage and comes_from(result, known_by(deals, week), week)
+
+  proof sums_ignore_the_future(deals, stage, week)
+  open = deals.sum(deal => deal.expected_in_stage(stage, week))
+  StageForecast { stage, open, rate: close_rate(deals, stage, week) }
+}

@@ -1,0 +1,36 @@
+import ./examples { deal, entry }
+
+// In the second week of the first quarter, four deals were at Demo, and one was won in time.
+fn first_quarter() -> List<Deal> {
+  [
+    deal(1, List.filled(12, entry(10, 12)), outcome: :won),
+    deal(1, List.filled(13, entry(70, 12)), outcome: :won),
+    deal(1, [entry(10, 5), entry(10, 5)], outcome: :lost(:rival)),
+    deal(1, [entry(10, 5), entry(10, 40)]),
+    // These weren't expected in that week, so they aren't part of its record.
+    deal(2, [entry(10, 5), entry(10, 5)], outcome: :won),
+    deal(1, [entry(10, 20), entry(10, 20)], outcome: :won),
+  ]
+}
+
+test "history's odds come from the same week of earlier quarters" {
+  deals = first_quarter() + [deal(13, [entry(1000, 20)]), deal(13, [entry(9000, 26)])]
+  made = forecast(deals, 14)
+  expect made.stages[1]
+    == StageForecast { stage: :demo, open: 1000, rate: CloseRate { won: 1, seen: 4 } }
+  expect (made.won, made.by_history(), made.by_team()) == (70, 320, 420)
+}
+
+test "a stage with no history adds nothing" {
+  made = forecast(first_quarter() + [deal(13, [entry(1000, 20, stage: :contract)])], 14)
+  expect (made.by_history(), made.by_team()) == (70, 920)
+  expect forecast([], 0).by_history() == 0
+}
+
+test "what happens the week after a forecast doesn't change it" {
+  entries = [entry(1000, 20), entry(5, 20, stage: :contract)]
+  won = first_quarter() + [deal(14, entries, outcome: :won), deal(15, [entry(7, 20)])]
+  lost = first_quarter() + [deal(14, entries, outcome: :lost(:price))]
+  expect forecast(won, 14) == forecast(lost, 14)
+  expect forecast(won, 15) != forecast(lost, 15)
+}

@@ -1,0 +1,45 @@
+// The proof that a forecast has no hindsight: erasing the future changes none of its sums.
+import ./calendar { Week, quarter_of }
+import ./close_rates { closed_in, record_of }
+import ./deals { Deal, Stage }
+
+// The records as they were in `week`, without the deals that were opened afterward.
+pub spec fn known_by(deals: [Deal], week: Week) -> [Deal] {
+  deals.filter(deal => deal.opened <= week).map(deal => cut_short(deal, week))
+}
+
+// Erases the deal's later entries, and its outcome if that was still to come.
+fn cut_short(deal: Deal, week: Week) -> Deal {
+  kept = week - deal.opened + 1
+  if not (0 < kept < deal.entries.size) { return deal }
+  Deal { ..deal, entries: deal.entries[..kept], outcome: none }
+}
+
+pub proof fn sums_ignore_the_future(deals: [Deal], stage: Stage, week: Week) {
+  spec known = known_by(deals, week)
+  claim known.sum(deal => deal.won_amount(week)) == deals.sum(deal => deal.won_amount(week))
+  claim known.sum(deal => deal.expected_in_stage(stage, week))
+    == deals.sum(deal => deal.expected_in_stage(stage, week))
+  claim known.sum(deal => record_of(deal, stage, week).seen)
+    == deals.sum(deal => record_of(deal, stage, week).seen)
+  claim known.sum(deal => record_of(deal, stage, week).won)
+    == deals.sum(deal => record_of(deal, stage, week).won)
+
+  if deals.size > 0 {
+    last = deals.size - 1
+    sums_ignore_the_future(deals[..last], stage, week)
+    deal_ignores_the_future(deals[last], stage, week)
+  }
+}
+
+proof fn deal_ignores_the_future(deal: Deal, stage: Stage, week: Week) {
+  spec known = cut_short(deal, week)
+  claim known.won_amount(week) == deal.won_amount(week)
+  claim known.expected_in_stage(stage, week) == deal.expected_in_stage(stage, week)
+  claim record_of(known, stage, week) == record_of(deal, stage, week)
+  claim if deal.opened > week { record_of(deal, stage, week).seen == 0 }
+
+  prove every quarter in 0..quarter_of(week) {
+    closed_in(known, stage, week, quarter) == closed_in(deal, stage, week, quarter)
+  }
+}
