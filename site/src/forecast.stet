@@ -1,9 +1,10 @@
 // Two forecasts of a quarter. Both add what's been won to a share of what's still expected, but one
 // takes that share from the team's odds, and the other from history.
-import ./calendar { Week }
+import ./calendar { Week, quarter_of }
 import ./close_rates { CloseRate, close_rate, record_of }
-import ./deals { Deal, Dollars, Stage, won_total }
+import ./deals { Deal, Stage, won_total }
 import ./hindsight { known_by, sums_ignore_the_future }
+import ./latecomers { latecomer_money }
 
 // `open` is the money that's expected at this stage.
 pub data StageForecast { key stage: Stage, open: Int, rate: CloseRate } where open >= 0
@@ -12,21 +13,27 @@ pub fn StageForecast.by_team(self) -> Int { @open * @stage.team_percent / 100 }
 
 pub fn StageForecast.by_history(self) -> Int { @rate.applied_to(@open) }
 
-pub data Forecast { key week: Week, won: Int, stages: List<StageForecast> }
+// `past_latecomers` is what unexpected deals went on to bring in, over all the earlier quarters.
+pub data Forecast { key week: Week, won: Int, stages: List<StageForecast>, past_latecomers: Int }
+  where past_latecomers >= 0
+
+// History allows for as much from latecomers as the average quarter has had.
+pub fn Forecast.latecomers(self) -> Int { @past_latecomers / max(quarter_of(@week), 1) }
 
 pub fn Forecast.by_team(self) -> Int { @won + @stages.sum(row => row.by_team()) }
 
 pub fn Forecast.by_history(self) -> Int {
-  // It never forgets money that's been won, and never promises more than there is to win.
-  claim @won <= result <= @won + @stages.sum(row => row.open)
+  // It never forgets money that's been won, and never counts a deal for more than its size.
+  claim @won <= result <= @won + @stages.sum(row => row.open) + @latecomers()
 
-  @won + @stages.sum(row => row.by_history())
+  @won + @stages.sum(row => row.by_history()) + @latecomers()
 }
 
 pub fn forecast(deals: [Deal], week: Week) -> Forecast {
   // Every figure can be worked out from records that have had all of the later weeks erased.
   spec known = known_by(deals, week)
   claim result.won == known.sum(deal => deal.won_amount(week))
+  claim result.past_latecomers == known.sum(deal => latecomer_money(deal, week))
   claim result.stages.map(row => row.stage) == Stage.all
   claim every row in result.stages { comes_from(row, known, week) }
 
@@ -35,6 +42,7 @@ pub fn forecast(deals: [Deal], week: Week) -> Forecast {
     week,
     won: won_total(deals, week),
     stages: Stage.all.map(stage => forecast_stage(deals, stage, week)),
+    past_latecomers: deals.sum(deal => latecomer_money(deal, week)),
   }
 }
 

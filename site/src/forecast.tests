@@ -7,7 +7,7 @@ fn first_quarter() -> List<Deal> {
     deal(1, List.filled(13, entry(70, 12)), outcome: :won),
     deal(1, [entry(10, 5), entry(10, 5)], outcome: :lost(:rival)),
     deal(1, [entry(10, 5), entry(10, 40)]),
-    // These weren't expected in that week, so they aren't part of its record.
+    // These weren't expected in that week, so they're latecomers, and not part of its close rate.
     deal(2, [entry(10, 5), entry(10, 5)], outcome: :won),
     deal(1, [entry(10, 20), entry(10, 20)], outcome: :won),
   ]
@@ -18,13 +18,20 @@ test "history's odds come from the same week of earlier quarters" {
   made = forecast(deals, 14)
   expect made.stages[1]
     == StageForecast { stage: :demo, open: 1000, rate: CloseRate { won: 1, seen: 4 } }
-  expect (made.won, made.by_history(), made.by_team()) == (70, 320, 420)
+  expect (made.won, made.by_history(), made.by_team()) == (70, 340, 420)
 }
 
 test "a stage with no history adds nothing" {
   made = forecast(first_quarter() + [deal(13, [entry(1000, 20, stage: :contract)])], 14)
-  expect (made.by_history(), made.by_team()) == (70, 920)
+  expect (made.by_history(), made.by_team()) == (90, 920)
   expect forecast([], 0).by_history() == 0
+}
+
+test "latecomers are averaged over the earlier quarters, from the same week on" {
+  deals = first_quarter()
+    + [deal(14, [entry(500, 20)], outcome: :won), deal(15, [entry(100, 20)], outcome: :won)]
+  expect forecast(deals, 27).latecomers() == (20 + 100) / 2
+  expect forecast(deals, 38).latecomers() == 0
 }
 
 test "what happens the week after a forecast doesn't change it" {

@@ -2,10 +2,14 @@
 import ./calendar { Week, quarter_of }
 import ./close_rates { closed_in, record_of }
 import ./deals { Deal, Stage }
+import ./latecomers { latecomer_money, unexpected_win }
 
 // The records as they were in `week`, without the deals that were opened afterward.
 pub spec fn known_by(deals: [Deal], week: Week) -> [Deal] {
-  deals.filter(deal => deal.opened <= week).map(deal => cut_short(deal, week))
+  if deals.is_empty() { return [] }
+  last = deals.size - 1
+  earlier = known_by(deals[..last], week)
+  if deals[last].opened <= week { earlier + [cut_short(deals[last], week)] } else { earlier }
 }
 
 // Erases the deal's later entries, and its outcome if that was still to come.
@@ -24,6 +28,8 @@ pub proof fn sums_ignore_the_future(deals: [Deal], stage: Stage, week: Week) {
     == deals.sum(deal => record_of(deal, stage, week).seen)
   claim known.sum(deal => record_of(deal, stage, week).won)
     == deals.sum(deal => record_of(deal, stage, week).won)
+  claim known.sum(deal => latecomer_money(deal, week))
+    == deals.sum(deal => latecomer_money(deal, week))
 
   if deals.size > 0 {
     last = deals.size - 1
@@ -37,9 +43,16 @@ proof fn deal_ignores_the_future(deal: Deal, stage: Stage, week: Week) {
   claim known.won_amount(week) == deal.won_amount(week)
   claim known.expected_in_stage(stage, week) == deal.expected_in_stage(stage, week)
   claim record_of(known, stage, week) == record_of(deal, stage, week)
-  claim if deal.opened > week { record_of(deal, stage, week).seen == 0 }
+  claim latecomer_money(known, week) == latecomer_money(deal, week)
+  claim if deal.opened > week {
+    record_of(deal, stage, week).seen == 0 and latecomer_money(deal, week) == 0
+  }
 
   prove every quarter in 0..quarter_of(week) {
     closed_in(known, stage, week, quarter) == closed_in(deal, stage, week, quarter)
+  }
+
+  prove every quarter in 0..quarter_of(week) {
+    unexpected_win(known, week, quarter) == unexpected_win(deal, week, quarter)
   }
 }
