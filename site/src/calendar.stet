@@ -16,6 +16,9 @@ pub fn first_week(quarter: Quarter) -> Week { quarter * weeks_in_quarter }
 
 pub fn last_week(quarter: Quarter) -> Week { first_week(quarter) + weeks_in_quarter - 1 }
 
+// A week's place in its quarter, from 1 to 13.
+pub fn week_number(week: Week) -> Int { week % weeks_in_quarter + 1 }
+
 // The week that's as far into `quarter` as `week` is into its own.
 pub fn same_week_in(quarter: Quarter, week: Week) -> Week {
   first_week(quarter) + week % weeks_in_quarter
@@ -25,6 +28,11 @@ pub fn same_week_in(quarter: Quarter, week: Week) -> Week {
 pub data Span { from: Week, to: Week } where from <= to and quarter_of(from) == quarter_of(to)
 
 pub fn Span.quarter(self) -> Quarter { quarter_of(@to) }
+
+// Moving one end past the other takes that end along.
+pub fn Span.starting(self, week: Week) -> Span { Span { from: week, to: max(@to, week) } }
+
+pub fn Span.ending(self, week: Week) -> Span { Span { from: min(@from, week), to: week } }
 
 pub fn quarter_name(quarter: Quarter) -> Text { "Q{quarter % 4 + 1} {first_year + quarter / 4}" }
 

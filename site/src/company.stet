@@ -1,6 +1,6 @@
 // Invents two years of a company's deals. The seed is fixed, so everyone sees the same ones.
 import random { Rng }
-import ./calendar { Quarter, Week }
+import ./calendar { Quarter, Span, Week, first_week, last_week, week_number }
 import ./deals { Deal, Dollars, Entry, LossReason, Outcome, Owner, Stage }
 
 // The newest snapshot is that of December 11, 2026.
@@ -12,6 +12,19 @@ pub table Period | quarter: Quarter | target: Dollars {
   q2             | 5                | 3_800_000
   q3             | 6                | 4_000_000
   q4             | 7                | 4_800_000
+}
+
+pub fn newest_week(quarter: Quarter) -> Week { min(last_week(quarter), latest_week) }
+
+// Finds the snapshots that are nearest to two week numbers, which may come from any link. Without
+// them, it's the quarter's newest snapshot and the one from six weeks before.
+pub fn Period.span(self, from: Int?, to: Int?) -> Span {
+  claim result.quarter() == @quarter and result.to <= latest_week
+
+  newest = week_number(newest_week(@quarter))
+  later = (to else newest).clamp(1, newest)
+  earlier = (from else (later - 6)).clamp(1, later)
+  Span { from: first_week(@quarter) + earlier - 1, to: first_week(@quarter) + later - 1 }
 }
 
 const seed = 3

@@ -1,0 +1,51 @@
+// The headline, and the quarter's main figures.
+import ./calendar { day_name }
+import ./forecast { Forecast }
+import ./words { percent, roughly }
+
+pub view Summary(then: Forecast, now: Forecast, target: Int) {
+  <div class="summary">
+    <hgroup>
+      <h2>{headline(then, now)}</h2>
+      <p>
+        "On {day_name(then.week)} the quarter looked {against_target(then, target)}."
+        if now.week != then.week {
+          " By {day_name(now.week)} it was {against_target(now, target)}."
+        }
+      </p>
+    </hgroup>
+    <dl>
+      <Figure class="won" label="Won by {day_name(now.week)}" amount={now.won}>
+        "{percent(now.won, target)} of the {roughly(target)} target"
+      </Figure>
+      <Figure class="team" label="The team’s figure" amount={now.by_team()}>
+        "{roughly(then.by_team())} on {day_name(then.week)}"
+      </Figure>
+      <Figure class="history" label="History’s forecast" amount={now.by_history()}>
+        "{roughly(then.by_history())} on {day_name(then.week)}"
+      </Figure>
+    </dl>
+  </div>
+}
+
+view Figure(label: Str, amount: Int, children: view(), ...div) {
+  <div ...>
+    <dt class="keyed">{label}</dt>
+    <dd class="figure">{roughly(amount)}</dd>
+    <dd>children()</dd>
+  </div>
+}
+
+fn headline(then: Forecast, now: Forecast) -> Text {
+  if now.week == then.week { return "Pick two different weeks to see what changed" }
+  weeks = (now.week - then.week).with_noun("week", "weeks")
+  change = now.by_team() - then.by_team()
+  if change == 0 { return "The team’s figure held for {weeks}" }
+  "The team’s figure {if change < 0 { "fell" } else { "rose" }} {roughly(change.abs())} in {weeks}"
+}
+
+fn against_target(made: Forecast, target: Int) -> Text {
+  spare = made.by_team() - target
+  side = if spare < 0 { "short of" } else { "above" }
+  "{roughly(spare.abs())} {side} target"
+}

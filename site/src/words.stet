@@ -1,0 +1,29 @@
+// How the page writes its numbers.
+
+// As in "$1,240k". Deals come in whole thousands, so for them and their totals this is exact.
+pub fn thousands(dollars: Int) -> Text {
+  require dollars >= 0
+
+  if dollars == 0 { "$0" } else { "${rounded(dollars, 1000).with_commas()}k" }
+}
+
+// As in "$1.24M", for a forecast or a sentence.
+pub fn roughly(dollars: Int) -> Text {
+  require dollars >= 0
+
+  if dollars < 1000 { return "${dollars}" }
+  if rounded(dollars, 1000) < 1000 { return thousands(dollars) }
+  hundredths = rounded(dollars, 10_000)
+  "${hundredths / 100}.{(hundredths % 100).zero_pad(2)}M"
+}
+
+pub fn percent(part: Int, whole: Int) -> Text {
+  if whole == 0 { "0%" } else { "{rounded(part * 100, whole)}%" }
+}
+
+fn rounded(amount: Int, unit: Int) -> Int { (amount + unit / 2) / unit }
+
+expect thousands(0) == "$0" and thousands(1_240_000) == "$1,240k"
+expect roughly(400) == "$400" and roughly(999_499) == "$999k"
+expect roughly(999_500) == "$1.00M" and roughly(4_045_000) == "$4.05M"
+expect percent(2, 3) == "67%" and percent(0, 0) == "0%"
