@@ -10,13 +10,14 @@
 }
 
 /* Each of these classes sets the color that the marks inside it are drawn in. */
-.won { --tone: light-dark(#14866d, #3dbf9f) }
-.open { --tone: light-dark(#3b7cc4, #6aa8ea) }
-.pushed { --tone: light-dark(#d98a12, #efae45) }
-.lost { --tone: light-dark(#c9453b, #ee756b) }
-.shrank { --tone: light-dark(#8c7a6b, #b3a293) }
-.team { --tone: light-dark(#8a4fc7, #bb90ec) }
-.history { --tone: light-dark(#1f2a37, #e8e4dc) }
+.tone-won { --tone: light-dark(#14866d, #3dbf9f) }
+.tone-open { --tone: light-dark(#3b7cc4, #6aa8ea) }
+.tone-pushed { --tone: light-dark(#d98a12, #efae45) }
+.tone-lost { --tone: light-dark(#c9453b, #ee756b) }
+.tone-shrank { --tone: light-dark(#8c7a6b, #b3a293) }
+.tone-grew { --tone: light-dark(#86a632, #b1cf5e) }
+.tone-team { --tone: light-dark(#8a4fc7, #bb90ec) }
+.tone-history { --tone: light-dark(#1f2a37, #e8e4dc) }
 
 html, body { background: var(--paper) }
 body { margin: 0; font-variant-numeric: tabular-nums }
@@ -38,6 +39,25 @@ main > footer { color: var(--muted-foreground); font-size: 0.8rem; text-align: c
 }
 
 .masthead h1 { font-size: 1.4rem }
+
+.panel {
+  display: flex;
+  flex-direction: column;
+  min-width: 0;
+  padding: 1rem clamp(0.75rem, 2vw, 1.25rem);
+  border: 1px solid var(--border);
+  border-radius: 10px;
+  background: var(--card);
+}
+
+.panel > header {
+  display: flex;
+  flex-wrap: wrap;
+  align-items: start;
+  justify-content: space-between;
+  gap: 0.5rem 1rem;
+  margin-bottom: 0.75rem;
+}
 
 /* A label that begins with a swatch of its color. */
 .keyed::before {

@@ -1,5 +1,7 @@
 import ./calendar { Span, first_week, quarter_name, week_number }
 import ./company { Period, invent_deals, newest_week }
+import ./fates { compare }
+import ./flow_chart { FlowChart }
 import ./forecast { forecast }
 import ./picker { SnapshotPicker }
 import ./summary { Summary }
@@ -9,6 +11,7 @@ live deals = invent_deals()
 // What's been chosen is kept in the address, so a link shows someone else the same thing.
 view Page(edit quarter: Period = :q4, edit from: Int? = none, edit to: Int? = none) at "/" {
   live span = @quarter.span(@from, @to)
+  live moves = compare(@deals, @span)
   live start = first_week(@quarter.quarter)
   live forecasts =
     List.filled_by(newest_week(@quarter.quarter) - @start + 1, i => forecast(@deals, @start + i))
@@ -32,6 +35,15 @@ view Page(edit quarter: Period = :q4, edit from: Int? = none, edit to: Int? = no
   <SnapshotPicker key={@quarter} span={@span} on.pick={pick(value)}/>
   <main>
     <Summary then={@then} now={@now} target={@quarter.target}/>
+    <section class="panel">
+      <header>
+        <hgroup>
+          <h2>"Where the money went"</h2>
+          <p>"Every deal that was due this quarter, at its full size."</p>
+        </hgroup>
+      </header>
+      <FlowChart moves={@moves} span={@span}/>
+    </section>
     <footer>"The company, its people and its deals are all invented."</footer>
   </main>
 }

@@ -11,9 +11,9 @@ test "the page opens on the last six weeks" {
     "The team’s figure fell $2.19M in 6 weeks",
     "On Oct 30 the quarter looked $1.64M above target. By Dec 11 it was $549k short of target.",
   ]
-  expect tab.texts(css(".summary .won dd")) == ["$3.73M", "78% of the $4.80M target"]
-  expect tab.texts(css(".summary .team dd")) == ["$4.25M", "$6.44M on Oct 30"]
-  expect tab.texts(css(".summary .history dd")) == ["$4.19M", "$4.70M on Oct 30"]
+  expect tab.texts(css(".summary .tone-won dd")) == ["$3.73M", "78% of the $4.80M target"]
+  expect tab.texts(css(".summary .tone-team dd")) == ["$4.25M", "$6.44M on Oct 30"]
+  expect tab.texts(css(".summary .tone-history dd")) == ["$4.19M", "$4.70M on Oct 30"]
 }
 
 test "the slider and the lists follow each other, and a reload keeps the choice" {
@@ -37,7 +37,7 @@ test "a date that's moved past the other takes it along" {
 test "another quarter opens on the same weeks, as far as it has them" {
   tab = open_tab("/?quarter=q2&from=7&to=13")
   expect tab.texts(css(".timeline .chosen")) == ["May 15", "Jun 26"]
-  expect tab.texts(css(".summary .won dd")) == ["$3.62M", "95% of the $3.80M target"]
+  expect tab.texts(css(".summary .tone-won dd")) == ["$3.62M", "95% of the $3.80M target"]
   tab.click("Q4 2026")
   expect tab.texts(css(".timeline .chosen")) == ["Nov 13", "Dec 11"]
   expect tab.value("Earlier snapshot") == "97" and tab.value("Later snapshot") == "101"

@@ -40,6 +40,27 @@ fn Part.carries(self, source: Source, sink: Sink, detail: Detail?) -> Bool {
     and (@detail is none or @detail == detail)
 }
 
+// The money that's in both parts, or none if they name different places in one column.
+pub fn Part.overlap(self, other: Part) -> Part? {
+  if clash(@source, other.source) or clash(@sink, other.sink) or clash(@detail, other.detail) {
+    return none
+  }
+
+  Part {
+    source: @source else other.source,
+    sink: @sink else other.sink,
+    detail: @detail else other.detail,
+  }
+}
+
+fn clash<T: Equal>(a: T?, b: T?) -> Bool { a is not none and b is not none and a != b }
+
+pub fn Part.label(self) -> Text {
+  end = @detail?.label else @sink?.label
+  if @source is some(source) and end is some(name) { return "{source.label} → {name}" }
+  end else @source?.label else "All the money"
+}
+
 // How much of one deal's money is in this part.
 pub fn Part.share(self, move: Move) -> Int {
   claim 0 <= result <= max(move.before, move.after)

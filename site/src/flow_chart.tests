@@ -1,0 +1,35 @@
+import test_tabs { css, open_tab }
+
+with test_tabs
+
+test "each bar has its total, and the sum under the chart works out" {
+  tab = open_tab("/")
+  expect tab.texts(css(".sources .node"))
+    == ["Expected $7,038k", "New deals $378k", "Pulled in $114k", "Grew $275k"]
+  expect tab.texts(css(".sinks .node"))
+    == ["Won $1,835k", "Still expected $949k", "Pushed out $2,921k", "Lost $1,738k", "Shrank $362k"]
+  expect tab.texts(css(".details .node")) == [
+    "Won on time $767k",
+    "Won after a delay $1,068k",
+    "Moved up a stage $326k",
+    "No progress $623k",
+    "To next quarter $2,669k",
+    "Even further out $252k",
+    "Lost to a rival $411k",
+    "Lost on price $223k",
+    "Buyer went quiet $1,104k",
+  ]
+  expect tab.texts(css(".bridge b")).join(" ")
+    == "$7,038k + $378k + $114k + $275k − $1,835k − $2,921k − $1,738k − $362k = $949k"
+}
+
+test "a ribbon is drawn to scale, and one with no money isn't drawn" {
+  tab = open_tab("/")
+
+  // It has $1,692k of $7,805k, so it's 13.87 of the 64 that the money takes up.
+  expect tab.attribute(css("path[aria-label='Expected → Won']"), "d")
+    == "M0 4.50 C50 4.50 50 3.60 100 3.60 L100 17.47 C50 17.47 50 18.37 0 18.37 Z"
+  expect tab.count(css(".into-sinks .ribbon")) == 17
+  tab.type("From", "Dec 11")
+  expect tab.count(css(".into-sinks .ribbon")) == 1
+}
