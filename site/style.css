@@ -40,6 +40,16 @@ main > footer { color: var(--muted-foreground); font-size: 0.8rem; text-align: c
 
 .masthead h1 { font-size: 1.4rem }
 
+/* A large panel, with a smaller one beside it where there's room. */
+.pair { display: grid; grid-template-columns: minmax(0, 1fr); gap: 1.25rem }
+
+@media (width >= 68rem) {
+  .pair { grid-template-columns: minmax(0, 1fr) 25rem }
+}
+
+/* A tooltip often lies over another ribbon, and mustn't take its clicks. */
+.tip { pointer-events: none }
+
 .panel {
   display: flex;
   flex-direction: column;

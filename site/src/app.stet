@@ -1,6 +1,12 @@
+import widgets/floating { Placement }
+import widgets/tooltips
+import ./breakdown { Breakdown }
 import ./calendar { Span, first_week, quarter_name, week_number }
 import ./company { Period, invent_deals, newest_week }
-import ./fates { compare }
+import ./deals { Owner, Stage }
+import ./fates { Detail, compare }
+import ./filters { Delays, Filter }
+import ./flow { Part, Sink, Source }
 import ./flow_chart { FlowChart }
 import ./forecast { forecast }
 import ./picker { SnapshotPicker }
@@ -9,9 +15,21 @@ import ./summary { Summary }
 live deals = invent_deals()
 
 // What's been chosen is kept in the address, so a link shows someone else the same thing.
-view Page(edit quarter: Period = :q4, edit from: Int? = none, edit to: Int? = none) at "/" {
+view Page(
+  edit quarter: Period = :q4,
+  edit from: Int? = none,
+  edit to: Int? = none,
+  edit source: Source? = none,
+  edit sink: Sink? = none,
+  edit detail: Detail? = none,
+  edit owner: Owner? = none,
+  edit stage: Stage? = none,
+  edit delays: Delays? = none,
+) at "/" {
   live span = @quarter.span(@from, @to)
   live moves = compare(@deals, @span)
+  live part = Part { source: @source, sink: @sink, detail: @detail }
+  live filter = Filter { part: @part, owner: @owner, stage: @stage, delays: @delays }
   live start = first_week(@quarter.quarter)
   live forecasts =
     List.filled_by(newest_week(@quarter.quarter) - @start + 1, i => forecast(@deals, @start + i))
@@ -20,6 +38,11 @@ view Page(edit quarter: Period = :q4, edit from: Int? = none, edit to: Int? = no
 
   fn pick(picked: Span) {
     (@from, @to) = (week_number(picked.from), week_number(picked.to))
+  }
+
+  fn apply(chosen: Filter) {
+    (@source, @sink, @detail) = (chosen.part.source, chosen.part.sink, chosen.part.detail)
+    (@owner, @stage, @delays) = (chosen.owner, chosen.stage, chosen.delays)
   }
 
   <header class="masthead">
@@ -35,15 +58,20 @@ view Page(edit quarter: Period = :q4, edit from: Int? = none, edit to: Int? = no
   <SnapshotPicker key={@quarter} span={@span} on.pick={pick(value)}/>
   <main>
     <Summary then={@then} now={@now} target={@quarter.target}/>
-    <section class="panel">
-      <header>
-        <hgroup>
-          <h2>"Where the money went"</h2>
-          <p>"Every deal that was due this quarter, at its full size."</p>
-        </hgroup>
-      </header>
-      <FlowChart moves={@moves} span={@span}/>
-    </section>
+    <div class="pair">
+      <FlowChart
+        moves={@moves}
+        span={@span}
+        filter={@filter}
+        on.pick={apply(@filter.toggle_part(value))}
+      />
+      <Breakdown moves={@moves} filter={@filter} on.filter={apply(value)}/>
+    </div>
     <footer>"The company, its people and its deals are all invented."</footer>
   </main>
+  <tooltips.Tooltips
+    placement={Placement { side: :top, align: :center }}
+    popup_class="tip"
+    delay={120ms}
+  />
 }

@@ -2,6 +2,7 @@
 import ./deals { Owner, Stage }
 import ./fates { Move }
 import ./flow { Part, Sink }
+import ./words
 
 pub table Delays | label: Str        | phrase: Str {
   zero           | "Never"           | "Never postponed"
@@ -85,6 +86,22 @@ pub fn Filter.toggle_group(self, group: Group) -> Filter {
 
 pub fn Filter.toggle_part(self, part: Part) -> Filter {
   Filter { ..self, part: if part == @part { Part {} } else { part } }
+}
+
+// As in "$946k in 11 deals · Marcus Bell".
+pub fn Filter.describe(self, moves: [Move]) -> Text {
+  count = @deal_count(moves)
+  var text = if count == 0 {
+    "No deals"
+  } else {
+    "{words.thousands(@total(moves))} in {words.deal_count(count)}"
+  }
+
+  for group in owner_groups + stage_groups + delay_groups {
+    if @has(group) { text.add(" · {group.phrase()}") }
+  }
+
+  text
 }
 
 // `by_sink` divides the amount by where it went.

@@ -9,7 +9,8 @@
 }
 
 .flow-chart { display: flex; flex: 1; min-height: 26rem; padding: 0 11.25rem 0 4.75rem }
-svg { flex: 3; width: 0; height: auto; overflow: visible; contain: size }
+.ribbons { position: relative; flex: 3 }
+svg { position: absolute; width: 100%; height: 100% }
 .into-details { flex: 2 }
 
 .column { position: relative; width: 12px }
@@ -41,7 +42,32 @@ svg { flex: 3; width: 0; height: auto; overflow: visible; contain: size }
 .sources .tag { left: auto; right: 100%; text-align: right }
 .details .tag { display: flex; justify-content: space-between; width: 11.25rem; padding-right: 0 }
 
-.ribbon { fill: var(--tone); fill-opacity: 0.4 }
+.node:hover .tag span, .node[aria-pressed="true"] .tag span { text-decoration: underline }
+.node[aria-pressed="true"] { box-shadow: 0 0 0 2px var(--foreground); font-weight: 700 }
+
+path { fill: var(--tone); vector-effect: non-scaling-stroke }
+.ribbon { fill-opacity: 0.12; outline: none; cursor: pointer }
+.ribbon:focus-visible { stroke: var(--foreground); stroke-width: 2px }
+.pointed .ribbon { fill-opacity: 0.45 }
+.margin { fill: none; stroke: transparent; stroke-width: 10px; cursor: pointer }
+
+.caption {
+  position: absolute;
+  left: 50%;
+  z-index: 2;
+  padding: 0.2rem 0.55rem;
+  border-radius: 6px;
+  translate: -50% -115%;
+  background: var(--foreground);
+  color: var(--background);
+  font-size: 0.8rem;
+  white-space: nowrap;
+  pointer-events: none;
+}
+
+/* The outline keeps the thinnest ribbon in sight. */
+.lit { fill-opacity: 0.34; stroke: var(--tone); stroke-opacity: 0.4; stroke-width: 0.5px; pointer-events: none }
+.filtered .lit { fill-opacity: 0.62 }
 
 .bridge {
   display: flex;

@@ -27,9 +27,20 @@ test "a ribbon is drawn to scale, and one with no money isn't drawn" {
   tab = open_tab("/")
 
   // It has $1,692k of $7,805k, so it's 13.87 of the 64 that the money takes up.
-  expect tab.attribute(css("path[aria-label='Expected → Won']"), "d")
+  expect tab.attribute(css("path[aria-label^='Expected → Won']"), "d")
     == "M0 4.50 C50 4.50 50 3.60 100 3.60 L100 17.47 C50 17.47 50 18.37 0 18.37 Z"
   expect tab.count(css(".into-sinks .ribbon")) == 17
   tab.type("From", "Dec 11")
   expect tab.count(css(".into-sinks .ribbon")) == 1
+}
+
+test "a ribbon says what it carries while it's pointed at, and takes a real click" {
+  tab = open_tab("/")
+  tab.point_at(css(".into-sinks svg"), 10.0, 52.0)
+  expect tab.texts(css(".caption")) == ["Expected → Lost: $1,624k in 25 deals"]
+  tab.pointer_down()
+  tab.pointer_up()
+  expect tab.address() == "/?source=expected&sink=lost"
+  tab.hover(css("h1"))
+  expect tab.count(css(".caption")) == 0
 }

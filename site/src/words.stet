@@ -21,6 +21,8 @@ pub fn percent(part: Int, whole: Int) -> Text {
   if whole == 0 { "0%" } else { "{rounded(part * 100, whole)}%" }
 }
 
+pub fn deal_count(count: Int) -> Text { count.with_noun("deal", "deals") }
+
 fn rounded(amount: Int, unit: Int) -> Int { (amount + unit / 2) / unit }
 
 expect thousands(0) == "$0" and thousands(1_240_000) == "$1,240k"
