@@ -9,8 +9,10 @@ import ./filters { Delays, Filter }
 import ./flow { Part, Sink, Source }
 import ./flow_chart { FlowChart }
 import ./forecast { forecast }
+import ./forecast_chart { ForecastChart }
 import ./picker { SnapshotPicker }
 import ./summary { Summary }
+import ./track_record { TrackRecord }
 
 live deals = invent_deals()
 
@@ -66,6 +68,10 @@ view Page(
         on.pick={apply(@filter.toggle_part(value))}
       />
       <Breakdown moves={@moves} filter={@filter} on.filter={apply(value)}/>
+    </div>
+    <div class="pair">
+      <ForecastChart forecasts={@forecasts} span={@span} target={@quarter.target}/>
+      <TrackRecord deals={@deals} week={@span.from}/>
     </div>
     <footer>"The company, its people and its deals are all invented."</footer>
   </main>

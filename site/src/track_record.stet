@@ -1,0 +1,75 @@
+// How both forecasts did in earlier quarters, when they were made just as far in.
+import ./calendar {
+  Quarter, Week, day_name, last_week, quarter_name, quarter_of, same_week_in, week_number,
+}
+import ./deals { Deal, won_total }
+import ./forecast { forecast }
+import ./words { percent, roughly }
+
+const quarters_shown = 3
+
+data Trial { key quarter: Quarter, by_team: Int, by_history: Int, won: Int }
+
+fn trials_before(deals: [Deal], week: Week) -> List<Trial> {
+  var trials = List<Trial>()
+  for quarter in reverse max(quarter_of(week) - quarters_shown, 0)..quarter_of(week) {
+    made = forecast(deals, same_week_in(quarter, week))
+    won = won_total(deals, last_week(quarter))
+    trials.push(Trial { quarter, by_team: made.by_team(), by_history: made.by_history(), won })
+  }
+
+  trials
+}
+
+pub view TrackRecord(deals: List<Deal>, week: Week) {
+  live trials = trials_before(deals, week)
+  live longest =
+    @trials.map(trial => max(trial.won, max(trial.by_team, trial.by_history))).max() else 0
+
+  <section class="panel track-record">
+    <header>
+      <hgroup>
+        <h2>"Who was right before?"</h2>
+        <p>
+          "{day_name(week)} is week {week_number(week)}. Here’s what each said in that week of earlier quarters, and what was won in the end."
+        </p>
+      </hgroup>
+    </header>
+    for trial in @trials {
+      <div class="trial">
+        <h3>{quarter_name(trial.quarter)}</h3>
+        <Line
+          class="tone-team"
+          label="Team"
+          amount={trial.by_team}
+          longest={@longest}
+          note={miss(trial.by_team, trial.won)}
+        />
+        <Line
+          class="tone-history"
+          label="History"
+          amount={trial.by_history}
+          longest={@longest}
+          note={miss(trial.by_history, trial.won)}
+        />
+        <Line class="tone-won" label="Won" amount={trial.won} longest={@longest}/>
+      </div>
+    }
+  </section>
+}
+
+view Line(label: Str, amount: Int, longest: Int, note: Str = "", ...p) {
+  <p class="line" ...>
+    <span>"{label} "</span>
+    <span class="bar" style.width="{(100.0 * F64(amount) / F64(longest)).round_to(1)}%"></span>
+    <b>"{roughly(amount)} "</b>
+    <span class="muted">{note}</span>
+  </p>
+}
+
+fn miss(said: Int, won: Int) -> Text {
+  if said == won { return "exact" }
+  "{percent((said - won).abs(), won)} {if said > won { "high" } else { "low" }}"
+}
+
+expect miss(150, 100) == "50% high" and miss(90, 100) == "10% low" and miss(7, 7) == "exact"
