@@ -51,6 +51,7 @@ main > footer { color: var(--muted-foreground); font-size: 0.8rem; text-align: c
 .tip { pointer-events: none }
 
 .panel {
+  --background: var(--card);
   display: flex;
   flex-direction: column;
   min-width: 0;

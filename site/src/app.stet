@@ -13,6 +13,7 @@ import ./forecast_chart { ForecastChart }
 import ./picker { SnapshotPicker }
 import ./summary { Summary }
 import ./track_record { TrackRecord }
+import ./workings { Workings }
 
 live deals = invent_deals()
 
@@ -73,6 +74,7 @@ view Page(
       <ForecastChart forecasts={@forecasts} span={@span} target={@quarter.target}/>
       <TrackRecord deals={@deals} week={@span.from}/>
     </div>
+    <Workings then={@then} now={@now}/>
     <footer>"The company, its people and its deals are all invented."</footer>
   </main>
   <tooltips.Tooltips

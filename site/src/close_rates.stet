@@ -2,11 +2,14 @@
 //
 // A deal's chances depend on how much of the quarter is left. So a week is compared with the same
 // week of each earlier quarter, and a deal has only closed if it was won before that quarter ended.
+import fields
 import ./calendar { Quarter, Week, first_week, last_week, quarter_of, same_week_in }
 import ./deals { Deal, Stage }
 
 // Of `seen` deals that had been expected, `won` were won in time.
 pub data CloseRate { won: Int, seen: Int } where 0 <= won <= seen
+
+pub CloseRate is fields.Fields
 
 pub fn close_rate(deals: [Deal], stage: Stage, week: Week) -> CloseRate {
   claim result.seen == deals.sum(deal => record_of(deal, stage, week).seen)

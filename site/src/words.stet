@@ -1,19 +1,21 @@
 // How the page writes its numbers.
 
-// As in "$1,240k". Deals come in whole thousands, so for them and their totals this is exact.
-pub fn thousands(dollars: Int) -> Text {
-  require dollars >= 0
+pub fn dollars(amount: Int) -> Text { "${amount.with_commas()}" }
 
-  if dollars == 0 { "$0" } else { "${rounded(dollars, 1000).with_commas()}k" }
+// As in "$1,240k". Deals come in whole thousands, so for them and their totals this is exact.
+pub fn thousands(amount: Int) -> Text {
+  require amount >= 0
+
+  if amount == 0 { "$0" } else { "${rounded(amount, 1000).with_commas()}k" }
 }
 
 // As in "$1.24M", for a forecast or a sentence.
-pub fn roughly(dollars: Int) -> Text {
-  require dollars >= 0
+pub fn roughly(amount: Int) -> Text {
+  require amount >= 0
 
-  if dollars < 1000 { return "${dollars}" }
-  if rounded(dollars, 1000) < 1000 { return thousands(dollars) }
-  hundredths = rounded(dollars, 10_000)
+  if amount < 1000 { return dollars(amount) }
+  if rounded(amount, 1000) < 1000 { return thousands(amount) }
+  hundredths = rounded(amount, 10_000)
   "${hundredths / 100}.{(hundredths % 100).zero_pad(2)}M"
 }
 

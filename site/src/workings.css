@@ -1,0 +1,7 @@
+hgroup { flex: 0 1 44rem }
+
+.odds { width: clamp(11rem, 28vw, 26rem); font-size: 0.72rem; line-height: 1.25 }
+.odds p { display: flex; align-items: center; gap: 0.4rem; padding-right: 3.5rem; white-space: nowrap }
+.odds span { flex: none; min-width: 1px; height: 0.5rem; background: var(--tone) }
+
+.workings :global(tr:has(.total)) { --row-background: var(--paper); font-weight: 700 }

@@ -1,0 +1,106 @@
+// The arithmetic behind both forecasts, stage by stage.
+import fields
+import extra/data_table { column }
+import widgets/tabs
+import ./calendar { day_name, quarter_of, week_number }
+import ./close_rates { CloseRate }
+import ./forecast { Forecast }
+import ./words { dollars, percent }
+
+type Snapshot = earlier | later
+
+data Row {
+  name: Text,
+  open: Int? = none,
+  team_percent: Int = 0,
+  rate: CloseRate? = none,
+  by_team: Int,
+  by_history: Int,
+}
+
+Row is fields.Fields
+
+fn rows_of(made: Forecast) -> List<Row> {
+  var rows = made.stages.map(row => Row {
+    name: row.stage.label,
+    open: row.open,
+    team_percent: row.stage.team_percent,
+    rate: row.rate,
+    by_team: row.by_team(),
+    by_history: row.by_history(),
+  })
+
+  rows.push(Row { name: "Usual latecomers", by_team: 0, by_history: made.latecomers() })
+  rows.push(Row { name: "Already won", by_team: made.won, by_history: made.won })
+  rows.push(Row { name: "Forecast", by_team: made.by_team(), by_history: made.by_history() })
+  rows
+}
+
+pub view Workings(then: Forecast, now: Forecast) {
+  var shown = Snapshot.earlier
+  live made = if @shown == :earlier { then } else { now }
+
+  <section class="panel workings">
+    <header>
+      <hgroup>
+        <h2>"Why the forecasts differ"</h2>
+        <p>
+          "The team gives each stage fixed odds. History looks at week {week_number(@made.week)} of "
+          "the {quarter_of(@made.week)} earlier quarters, and counts the expected deals that were won "
+          "by the quarter’s end. It adds the average that came in later from deals nobody expected."
+        </p>
+      </hgroup>
+      <tabs.Tabs
+        id="workings"
+        aria-label="Date of the forecast"
+        items={Snapshot.all}
+        selected={@shown}
+        on.select={@shown = value}
+      >
+        view label(snapshot) {
+          "As of {day_name(if snapshot == :earlier { then.week } else { now.week })}"
+        }
+      </tabs.Tabs>
+    </header>
+    <tabs.Panel id="workings"><StageTable made={@made}/></tabs.Panel>
+  </section>
+}
+
+view StageTable(made: Forecast) {
+  live columns = [
+    column("name", "Stage", sortable: false),
+    column("open", "Expected", sortable: false),
+    column("odds", "Odds of closing this quarter", has_data: false),
+    column("record", "Really won", numeric: true, has_data: false),
+    column("by_history", "By history", sortable: false),
+    column("by_team", "By the team", sortable: false),
+  ]
+  live table = data_table.table(rows_of(made), row => row.name, @columns)
+
+  <data_table.Table table={@table} label="Forecast by stage">
+    view cell(row, field) {
+      match field {
+        "name" => <span class.total={row.name == "Forecast"}>{row.name}</span>
+        "open" => if row.open is some(open) { {dollars(open)} }
+        "odds" => if row.rate is some(rate) { <Odds team_percent={row.team_percent} rate={rate}/> }
+        "record" => if row.rate is some(rate) { {record(rate)} }
+        "by_history" => "{dollars(row.by_history)}"
+        else => "{dollars(row.by_team)}"
+      }
+    }
+  </data_table.Table>
+}
+
+view Odds(team_percent: Int, rate: CloseRate) {
+  <div class="odds">
+    <p class="tone-team"><span style.width="{team_percent}%"></span>"Team {team_percent}%"</p>
+    <p class="tone-history">
+      <span style.width="{rate.applied_to(100)}%"></span>
+      "History {percent(rate.won, rate.seen)}"
+    </p>
+  </div>
+}
+
+fn record(rate: CloseRate) -> Text {
+  if rate.seen == 0 { "No history" } else { "{rate.won} of {rate.seen}" }
+}
