@@ -13,7 +13,7 @@
 svg { position: absolute; width: 100%; height: 100% }
 .into-details { flex: 2 }
 
-.column { position: relative; width: 12px }
+.column { position: relative; z-index: 1; width: 12px }
 
 .node {
   position: absolute;

@@ -1,4 +1,4 @@
-import test_tabs { css, open_tab }
+import test_tabs { browser_only, css, open_tab }
 
 with test_tabs
 
@@ -43,4 +43,11 @@ test "a ribbon says what it carries while it's pointed at, and takes a real clic
   expect tab.address() == "/?source=expected&sink=lost"
   tab.hover(css("h1"))
   expect tab.count(css(".caption")) == 0
+}
+
+test "a fate's label takes the click, and not the ribbons behind it" {
+  browser_only()
+  tab = open_tab("/")
+  tab.click(css(".sinks .tone-lost .tag"))
+  expect tab.address() == "/?sink=lost"
 }
