@@ -3,6 +3,7 @@ import widgets/tooltips
 import ./breakdown { Breakdown }
 import ./calendar { Span, first_week, quarter_name, week_number }
 import ./company { Period, invent_deals, newest_week }
+import ./deal_table { DealTable }
 import ./deals { Owner, Stage }
 import ./fates { Detail, compare }
 import ./filters { Delays, Filter }
@@ -70,6 +71,7 @@ view Page(
       />
       <Breakdown moves={@moves} filter={@filter} on.filter={apply(value)}/>
     </div>
+    <DealTable deals={@deals} moves={@moves} span={@span} filter={@filter}/>
     <div class="pair">
       <ForecastChart forecasts={@forecasts} span={@span} target={@quarter.target}/>
       <TrackRecord deals={@deals} week={@span.from}/>

@@ -72,6 +72,7 @@ view Ribbons(ribbons: List<Ribbon>, moves: List<Move>, filter: Filter, on.pick: 
       for ribbon in ribbons {
         <Target
           class="margin"
+          role="presentation"
           ribbon={ribbon}
           pointed={edit @pointed}
           on.click={on.pick(ribbon.part)}

@@ -1,4 +1,4 @@
-import test_tabs { browser_only, css, open_tab }
+import test_tabs { css, open_tab }
 
 with test_tabs
 
@@ -46,8 +46,9 @@ test "a ribbon says what it carries while it's pointed at, and takes a real clic
 }
 
 test "a fate's label takes the click, and not the ribbons behind it" {
-  browser_only()
   tab = open_tab("/")
-  tab.click(css(".sinks .tone-lost .tag"))
+  tab.point_at(css(".sinks .tone-lost .tag"), 20.0, 10.0)
+  tab.pointer_down()
+  tab.pointer_up()
   expect tab.address() == "/?sink=lost"
 }

@@ -9,6 +9,14 @@ pub fn thousands(amount: Int) -> Text {
   if amount == 0 { "$0" } else { "${rounded(amount, 1000).with_commas()}k" }
 }
 
+pub fn signed(change: Int) -> Text {
+  if change == 0 {
+    "–"
+  } else {
+    "{if change < 0 { "−" } else { "+" }}{thousands(change.abs())}"
+  }
+}
+
 // As in "$1.24M", for a forecast or a sentence.
 pub fn roughly(amount: Int) -> Text {
   require amount >= 0

@@ -1,0 +1,106 @@
+// The deals behind whatever has been clicked on.
+import fields
+import extra/data_table { Query, column }
+import ./calendar { Span, day_name }
+import ./deals { Deal, Stage }
+import ./fates { Move }
+import ./filters { Filter }
+import ./flow { Part, source_of }
+import ./words { signed, thousands }
+
+data Row {
+  deal: Size,
+  account: Text,
+  owner: Text,
+  origin: Text,
+  stage: Stage,
+  fate: Text,
+  tone: Text,
+  postponements: Int,
+  before: Int,
+  change: Int,
+  after: Int,
+  share: Int,
+}
+
+Row is fields.Fields
+
+fn row_of(deal: Deal, move: Move, share: Int) -> Row {
+  Row {
+    deal: move.deal,
+    account: deal.account,
+    owner: move.owner.label,
+    origin: source_of(move.origin).label,
+    stage: move.stage,
+    fate: move.fate().label,
+    tone: move.fate().name,
+    postponements: move.postponements,
+    before: move.before,
+    change: move.after - move.before,
+    after: move.after,
+    share,
+  }
+}
+
+fn rows_of(deals: [Deal], moves: [Move], filter: Filter) -> List<Row> {
+  rows = moves.map(move => row_of(deals[move.deal], move, filter.share(move)))
+  rows.filter(row => row.share > 0).sorted_by(row => -row.share)
+}
+
+pub view DealTable(deals: List<Deal>, moves: List<Move>, span: Span, filter: Filter) {
+  var query = Query { page_size: 10 }
+
+  live columns = [
+    column("account", "Account"),
+    column("owner", "Salesperson"),
+    column("origin", "Came from"),
+    column("stage", "Stage at the start"),
+    column("fate", "By {day_name(span.to)}"),
+    column("postponements", "Postponed"),
+    column("before", "Size before"),
+    column("change", "Change"),
+    column("after", "Size after"),
+    column("share", "In selection", hidden: filter.part == Part {}),
+  ]
+  live table = data_table.table(
+    rows_of(deals, moves, filter),
+    row => "{row.deal}",
+    @columns,
+    @query,
+    on.query: @query = value,
+  )
+
+  task return_to_first_page {
+    restart on span, filter
+
+    @query.page = 1
+  }
+
+  <section class="panel" id="deals">
+    <header>
+      <hgroup>
+        <h2>"Deal by deal"</h2>
+        <p>"{filter.part.label()}: {filter.describe(moves)}"</p>
+      </hgroup>
+      <data_table.Search table={@table} label="Search these deals"/>
+    </header>
+    <data_table.Table
+      table={@table}
+      label="Deals"
+      empty="No deals fit. Clear the selection, or pick other weeks."
+    >
+      view cell(row, field) {
+        match field {
+          "stage" => "{row.stage.label}"
+          "fate" => <span class="keyed tone-{row.tone}">{row.fate}</span>
+          "before" => "{thousands(row.before)}"
+          "change" => "{signed(row.change)}"
+          "after" => "{thousands(row.after)}"
+          "share" => <b>{thousands(row.share)}</b>
+          else => "{@table.cell_text(row, field)}"
+        }
+      }
+    </data_table.Table>
+    <data_table.Footer table={@table}/>
+  </section>
+}

@@ -1,0 +1,35 @@
+import test_tabs { BrowserTab, css, open_tab }
+
+with test_tabs
+
+fn first_row(tab: BrowserTab) -> Text {
+  tab.texts(css("#deals tbody tr:first-child > *")).join(" | ")
+}
+
+test "the table has the deals that were clicked on, with the largest share first" {
+  tab = open_tab("/")
+  expect first_row(tab)
+    == "Cormorant Outfitters | Marcus Bell | Expected | Contract | Lost | 5 | $238k | – | $238k"
+  tab.click(css(".node.tone-shrank"))
+  expect first_row(tab)
+    == "Oakhurst Motors | Marcus Bell | New deals | Discovery | Pushed out | 1 | "
+      + "$116k | −$45k | $71k | $45k"
+  tab.click("Dev Raman: $45k in 2 deals")
+  expect tab.texts(css("#deals tbody b")) == ["$38k", "$7k"]
+}
+
+test "a new choice goes back to the table's first page" {
+  tab = open_tab("/")
+  tab.click("Next page")
+  expect not first_row(tab).starts_with("Cormorant Outfitters")
+  tab.click(css(".sinks .tone-pushed"))
+  expect first_row(tab).starts_with("Saltmarsh Press")
+}
+
+test "a search finds a deal, and an empty choice says what to do" {
+  tab = open_tab("/")
+  tab.type("Search these deals", "bramble health")
+  expect tab.texts(css("#deals tbody .keyed")) == ["Won"]
+  tab.visit("/?sink=pushed&delays=zero&source=expected")
+  expect tab.is_visible("No deals fit. Clear the selection, or pick other weeks.")
+}
