@@ -2,6 +2,7 @@
 import fields
 import extra/data_table { Query, column }
 import ./calendar { Span, day_name }
+import ./deal_sheet { DealSheet }
 import ./deals { Deal, Stage }
 import ./fates { Move }
 import ./filters { Filter }
@@ -49,6 +50,7 @@ fn rows_of(deals: [Deal], moves: [Move], filter: Filter) -> List<Row> {
 
 pub view DealTable(deals: List<Deal>, moves: List<Move>, span: Span, filter: Filter) {
   var query = Query { page_size: 10 }
+  var opened: Size? = none
 
   live columns = [
     column("account", "Account"),
@@ -91,6 +93,9 @@ pub view DealTable(deals: List<Deal>, moves: List<Move>, span: Span, filter: Fil
     >
       view cell(row, field) {
         match field {
+          "account" => <button class="link row-link" on.click={@opened = row.deal}>
+            {row.account}
+          </button>
           "stage" => "{row.stage.label}"
           "fate" => <span class="keyed tone-{row.tone}">{row.fate}</span>
           "before" => "{thousands(row.before)}"
@@ -103,4 +108,7 @@ pub view DealTable(deals: List<Deal>, moves: List<Move>, span: Span, filter: Fil
     </data_table.Table>
     <data_table.Footer table={@table}/>
   </section>
+  if @opened is some(position) {
+    <DealSheet deal={deals[position]} week={span.to} on.close={@opened = none}/>
+  }
 }

@@ -1,0 +1,56 @@
+// One deal's history, as far as the later snapshot.
+import icons { Icon }
+import widgets/dialog
+import ./calendar { Week, day_name, last_week, quarter_name, quarter_of }
+import ./deals { Deal }
+import ./diary { events_until, promises_until }
+
+pub view DealSheet(deal: Deal, week: Week, on.close) {
+  <dialog.Sheet side={:right} aria-label={deal.account} on.close={on.close()}>
+    <div class="story">
+      <header>
+        <hgroup>
+          <h2>{deal.account}</h2><p>"{deal.owner.label}’s deal, as of {day_name(week)}"</p>
+        </hgroup>
+        <button class="icon ghost" aria-label="Close" on.click={on.close()}>
+          <Icon name={icons.x}/>
+        </button>
+      </header>
+      <h3>"When it was promised for"</h3>
+      <Promises deal={deal} week={week}/>
+      <h3>"What happened"</h3>
+      <ol class="diary">
+        for i, entry in events_until(deal, week) key i {
+          <li>
+            <span class="muted">"{day_name(entry.week)} "</span>
+            <span class="keyed tone-{entry.kind.name}">{entry.text}</span>
+          </li>
+        }
+      </ol>
+    </div>
+  </dialog.Sheet>
+}
+
+// Each bar runs from the day that a close date was given to that date.
+view Promises(deal: Deal, week: Week) {
+  promises = promises_until(deal, week)
+  quarter_end = last_week(quarter_of(week))
+  length = max(promises.map(promise => promise.due).max() else 0, quarter_end) - deal.opened
+
+  <div class="promises">
+    <div class="quarter-end" style.left="{scaled(quarter_end - deal.opened, length)}%">
+      <span>"End of {quarter_name(quarter_of(week))}"</span>
+    </div>
+    for promise in promises {
+      <p class={if promise.due > quarter_end { "tone-pushed" } else { "tone-open" }}>
+        <span
+          style.margin-left="{scaled(promise.made - deal.opened, length)}%"
+          style.width="{scaled(promise.due - promise.made, length)}%"
+        ></span>
+        {day_name(promise.due)}
+      </p>
+    }
+  </div>
+}
+
+fn scaled(weeks: Int, length: Int) -> F64 { (100.0 * F64(weeks) / F64(max(length, 1))).round_to(1) }

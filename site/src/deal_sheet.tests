@@ -1,0 +1,29 @@
+import test_tabs { css, open_tab, role }
+
+with test_tabs
+
+test "a deal opens its history, and Escape goes back to its row" {
+  tab = open_tab("/")
+  tab.click("Saltmarsh Press")
+  expect tab.texts(css(".diary li")) == [
+    "Oct 16 Opened at Proposal for $229k, due Nov 13",
+    "Nov 6 Reached Contract",
+    "Nov 13 Postponed from Nov 13 to Jan 22",
+  ]
+
+  // The second promise was made 4 weeks into the 14 that are drawn.
+  expect tab.texts(css(".promises p")) == ["Nov 13", "Jan 22"]
+  expect tab.attribute(css(".promises .tone-pushed span"), "style")
+    == "margin-left: 28.6%; width: 71.4%;"
+  tab.press("escape")
+  expect tab.count(role(:dialog)) == 0 and tab.is_focused("Saltmarsh Press")
+}
+
+test "a deal's history stops at the later snapshot" {
+  tab = open_tab("/?from=5&to=6")
+  tab.click("Saltmarsh Press")
+  expect tab.count(css(".diary li")) == 2
+  tab.click("Close")
+  tab.click("Bramble Health")
+  expect tab.texts(css(".diary li:last-child")) == ["Nov 6 Won"]
+}

@@ -1,0 +1,64 @@
+// One deal's story, told from the differences between its weekly entries.
+import ./calendar { Week, day_name }
+import ./deals { Deal, Entry, Outcome }
+import ./words { thousands }
+
+pub type Kind = plain | grew | shrank | pushed | won | lost
+pub data Event { week: Week, kind: Kind, text: Text }
+
+// In the week `made`, the deal was said to be closing in the week `due`.
+pub data Promise { key made: Week, due: Week }
+
+pub fn events_until(deal: Deal, until: Week) -> List<Event> {
+  var events = List<Event>()
+  for age, entry in deal.entries {
+    week = deal.opened + age
+    if week > until { break }
+
+    var news: List<(Kind, Text)> = if age == 0 {
+      [(:plain, opening(entry))]
+    } else {
+      changes(deal.entries[age - 1], entry)
+    }
+
+    if age == deal.entries.size - 1 and deal.outcome is some(outcome) { news.push(ending(outcome)) }
+    for (kind, text) in news { events.push(Event { week, kind, text }) }
+  }
+
+  events
+}
+
+pub fn promises_until(deal: Deal, until: Week) -> List<Promise> {
+  var promises = List<Promise>()
+  for age, entry in deal.entries {
+    made = deal.opened + age
+    if made <= until and promises.last()?.due != entry.due {
+      promises.push(Promise { made, due: entry.due })
+    }
+  }
+
+  promises
+}
+
+fn opening(entry: Entry) -> Text {
+  "Opened at {entry.stage.label} for {thousands(entry.amount)}, due {day_name(entry.due)}"
+}
+
+fn changes(was: Entry, now: Entry) -> List<(Kind, Text)> {
+  sizes = "from {thousands(was.amount)} to {thousands(now.amount)}"
+  dates = "from {day_name(was.due)} to {day_name(now.due)}"
+  var found = List<(Kind, Text)>()
+  if now.stage != was.stage { found.push((:plain, "Reached {now.stage.label}")) }
+  if now.amount > was.amount { found.push((:grew, "Grew {sizes}")) }
+  if now.amount < was.amount { found.push((:shrank, "Shrank {sizes}")) }
+  if now.due > was.due { found.push((:pushed, "Postponed {dates}")) }
+  if now.due < was.due { found.push((:plain, "Brought forward {dates}")) }
+  found
+}
+
+table ending(outcome: Outcome) -> (Kind, Text) {
+  :won                => (:won, "Won")
+  :lost(:rival)       => (:lost, "Lost to a rival")
+  :lost(:price)       => (:lost, "Lost on price")
+  :lost(:no_decision) => (:lost, "Lost when the buyer went quiet")
+}

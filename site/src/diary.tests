@@ -1,0 +1,20 @@
+import ./examples { deal, entry }
+
+test "a diary has each change, and stops at the week that it's asked for" {
+  busy = deal(
+    0,
+    [entry(5000, 4), entry(6000, 3, stage: :contract), entry(4000, 5, stage: :contract)],
+    outcome: :won,
+  )
+  expect events_until(busy, 2).map(event => "{event.week}: {event.text}") == [
+    "0: Opened at Demo for $5k, due Jan 31",
+    "1: Reached Contract",
+    "1: Grew from $5k to $6k",
+    "1: Brought forward from Jan 31 to Jan 24",
+    "2: Shrank from $6k to $4k",
+    "2: Postponed from Jan 24 to Feb 7",
+    "2: Won",
+  ]
+  expect events_until(busy, 1).size == 4
+  expect promises_until(busy, 1) == [Promise { made: 0, due: 4 }, Promise { made: 1, due: 3 }]
+}
