@@ -7,6 +7,7 @@ import ./deal_table { DealTable }
 import ./deals { Owner, Stage }
 import ./fates { Detail, compare }
 import ./filters { Delays, Filter }
+import ./finding_cards { FindingCards }
 import ./flow { Part, Sink, Source }
 import ./flow_chart { FlowChart }
 import ./forecast { forecast }
@@ -71,6 +72,7 @@ view Page(
       />
       <Breakdown moves={@moves} filter={@filter} on.filter={apply(value)}/>
     </div>
+    <FindingCards moves={@moves} filter={@filter} on.filter={apply(value)}/>
     <DealTable deals={@deals} moves={@moves} span={@span} filter={@filter}/>
     <div class="pair">
       <ForecastChart forecasts={@forecasts} span={@span} target={@quarter.target}/>

@@ -1,0 +1,23 @@
+import test_tabs { css, open_tab }
+
+with test_tabs
+
+test "each finding gives its share, and shows its deals in place of any others" {
+  tab = open_tab("/?stage=demo")
+  expect tab.texts(css(".findings button")) == [
+    "39% of the $2,921k pushed out was Marcus Bell’s. Show these deals",
+    "59% of the $1,738k lost had been at Contract. Show these deals",
+    "18% of the $949k still expected has been postponed 3 times or more. Show these deals",
+  ]
+  tab.click(css(".findings .tone-pushed"))
+  expect tab.is_visible("Pushed out: $1,150k in 13 deals · Marcus Bell")
+  tab.click(css(".findings .tone-pushed"))
+  expect tab.is_visible("All the money")
+}
+
+test "there's no finding about something that didn't happen" {
+  tab = open_tab("/?from=5&to=5")
+  expect tab.count(css(".findings button")) == 1
+  tab.visit("/?quarter=q1&from=13")
+  expect tab.count(css(".findings button")) == 0
+}
