@@ -5,6 +5,7 @@
 :root {
   --font-heading: "Iowan Old Style", Charter, Georgia, "Liberation Serif", serif;
   --gutter: max(clamp(0.75rem, 2.5vw, 2rem), (100% - 88rem) / 2);
+  --background: var(--card);
   --paper: light-dark(#f6f3ed, #131211);
   --tone: light-dark(#566475, #9aa7b6);
 }
@@ -20,6 +21,7 @@
 .tone-history { --tone: light-dark(#1f2a37, #e8e4dc) }
 
 html, body { background: var(--paper) }
+html { scroll-padding-top: 4.5rem }
 body { margin: 0; font-variant-numeric: tabular-nums }
 h1, h2, h3, p { margin: 0 }
 h2 { font-family: var(--font-heading); font-size: 1.3rem }
@@ -39,6 +41,8 @@ main > footer { color: var(--muted-foreground); font-size: 0.8rem; text-align: c
 }
 
 .masthead h1 { font-size: 1.4rem }
+.masthead nav { margin-left: auto }
+.masthead a { margin-right: 1rem; color: var(--muted-foreground) }
 
 /* A large panel, with a smaller one beside it where there's room. */
 .pair { display: grid; grid-template-columns: minmax(0, 1fr); gap: 1.25rem }
@@ -51,7 +55,6 @@ main > footer { color: var(--muted-foreground); font-size: 0.8rem; text-align: c
 .tip { pointer-events: none }
 
 .panel {
-  --background: var(--card);
   display: flex;
   flex-direction: column;
   min-width: 0;

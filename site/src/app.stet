@@ -52,6 +52,7 @@ view Page(
 
   <header class="masthead">
     <h1>"Where the Pipeline Went"</h1>
+    <nav class="wide-only"><a href="#deals">"Deals"</a><a href="#forecast">"Forecast"</a></nav>
     <div class="segmented" role="group" aria-label="Quarter">
       for period in Period.all {
         <button aria-pressed={period == @quarter} on.click={@quarter = period}>

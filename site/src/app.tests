@@ -49,3 +49,34 @@ test "a link with impossible weeks shows the nearest real ones" {
   tab.visit("/?quarter=q9&from=soon")
   expect tab.texts(css(".timeline .chosen")) == ["Oct 30", "Dec 11"]
 }
+
+test "the page follows a thumb while it's dragged" {
+  tab = open_tab("/")
+  tab.point_at(css(".timeline"), tab.bounding_box(css(".timeline")).width - 8.0, 10.0)
+  tab.pointer_down()
+  tab.point_at(css(".timeline"), tab.bounding_box(css(".timeline")).width * 0.7, 10.0)
+  expect tab.texts(css(".ends span")) == ["From Oct 30", "By Nov 20"]
+  tab.point_at(css(".timeline"), 0.0, 10.0)
+  tab.pointer_up()
+  expect tab.address() == "/?from=5&to=5"
+}
+
+test "a jump to the forecast keeps what's been chosen" {
+  tab = open_tab("/?sink=lost&from=2")
+  tab.click(css("nav a", text: "Forecast"))
+  expect tab.value("From") == "92" and tab.texts(css(".breakdown h2")) == ["Lost"]
+}
+
+test "the page fits a phone and a tablet" {
+  tab = open_tab("/?quarter=q2&source=expected&sink=open&delays=often")
+  for width in [340, 390, 720, 1100] {
+    tab.resize(width, 800)
+    expect not tab.overflows_horizontally(css("html"))
+  }
+}
+
+test "no run of clicks and keys breaks the page" {
+  set_time_limit(120s)
+  tab = open_tab(each("/", "/?quarter=q1&from=13", "/?from=1&source=grew&detail=rival&sink=won"))
+  tab.run_random_steps(60)
+}

@@ -46,6 +46,10 @@ h2 { padding-right: 4.75rem }
 b, .count { text-align: right }
 .count { color: var(--muted-foreground) }
 
+@media (44rem <= width < 68rem) {
+  .owners { grid-row: span 2 }
+}
+
 @media (prefers-reduced-motion: no-preference) {
   .track span { transition: width 0.3s }
 }

@@ -1,8 +1,8 @@
 header { display: flex; align-items: start; justify-content: space-between; gap: 1rem }
 h3 { margin: 1.5rem 0 0.5rem; font-size: 0.9rem }
 
-.promises { position: relative; margin-right: 3.25rem; padding-top: 1.4rem; font-size: 0.75rem; white-space: nowrap }
-.promises p { position: relative; display: flex; align-items: center; gap: 0.4rem; text-shadow: 0 0 3px var(--popover) }
+.promises { position: relative; margin-right: 3.25rem; padding-top: 1.4rem; font-size: 0.75rem }
+.promises p { position: relative; display: flex; align-items: center; gap: 0.4rem; white-space: nowrap }
 .promises p span { flex: none; height: 0.55rem; border-radius: 1rem; background: var(--tone) }
 .quarter-end { position: absolute; top: 0; bottom: 0; border-left: 1px dashed var(--input) }
 .quarter-end span { position: absolute; right: 0.4rem; color: var(--muted-foreground) }

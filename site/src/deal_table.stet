@@ -55,11 +55,11 @@ pub view DealTable(deals: List<Deal>, moves: List<Move>, span: Span, filter: Fil
   live columns = [
     column("account", "Account"),
     column("owner", "Salesperson"),
-    column("origin", "Came from"),
-    column("stage", "Stage at the start"),
-    column("fate", "By {day_name(span.to)}"),
+    column("origin", "Came from", cell_class: "wide-only"),
+    column("stage", "Stage at the start", cell_class: "wide-only"),
+    column("fate", "By {day_name(span.to)}", cell_class: "card-top"),
     column("postponements", "Postponed"),
-    column("before", "Size before"),
+    column("before", "Size before", cell_class: "wide-only"),
     column("change", "Change"),
     column("after", "Size after"),
     column("share", "In selection", hidden: filter.part == Part {}),
@@ -106,7 +106,7 @@ pub view DealTable(deals: List<Deal>, moves: List<Move>, span: Span, filter: Fil
         }
       }
     </data_table.Table>
-    <data_table.Footer table={@table}/>
+    <data_table.Footer table={@table} class="paging"/>
   </section>
   if @opened is some(position) {
     <DealSheet deal={deals[position]} week={span.to} on.close={@opened = none}/>

@@ -1,5 +1,6 @@
 .legend { display: flex; flex-wrap: wrap; gap: 0 1rem; margin: 0.25rem 0 0; padding: 0; list-style: none }
 .legend li { margin: 0; font-size: 0.8rem }
+.dashed::before { width: 1.3em; height: 0.45em; border-top: 2px dashed var(--muted-foreground); background: none }
 
 .plot {
   position: relative;
@@ -16,7 +17,6 @@
 .level { width: 100%; border-top: 1px solid var(--border) }
 .level span { right: 100%; padding-right: 0.6rem; translate: 0 -50% }
 .target { width: 100%; border-top: 2px dashed var(--muted-foreground) }
-.target span { right: 0; bottom: 3px; color: var(--foreground); font-weight: 700 }
 .day { top: 100%; padding-top: 0.45rem; translate: -50% }
 
 svg { width: 100%; height: 100%; overflow: visible }

@@ -31,6 +31,7 @@ pub view ForecastChart(forecasts: List<Forecast>, span: Span, target: Int) {
       </hgroup>
       <ul class="legend">
         for series in Series.all { <li class="keyed tone-{series.name}">{series.label}</li> }
+        <li class="keyed dashed">"Target, {roughly(target)}"</li>
       </ul>
     </header>
     <div class="plot">
@@ -46,9 +47,7 @@ pub view ForecastChart(forecasts: List<Forecast>, span: Span, target: Int) {
           </span>
         </div>
       }
-      <div class="target" style.top="{down(target, @ceiling)}%">
-        <span>"Target {roughly(target)}"</span>
-      </div>
+      <div class="target" style.top="{down(target, @ceiling)}%"></div>
       for week in first_week(span.quarter())..=last_week(span.quarter()) by 2 {
         <span class="day" style.left="{across(week)}%">{day_name(week)}</span>
       }

@@ -15,13 +15,28 @@ pub view Summary(then: Forecast, now: Forecast, target: Int) {
       </p>
     </hgroup>
     <dl>
-      <Figure class="tone-won" label="Won by {day_name(now.week)}" amount={now.won}>
+      <Figure
+        class="tone-won"
+        label="Won by {day_name(now.week)}"
+        data-tip="Everything signed since the quarter began"
+        amount={now.won}
+      >
         "{percent(now.won, target)} of the {roughly(target)} target"
       </Figure>
-      <Figure class="tone-team" label="The team’s figure" amount={now.by_team()}>
+      <Figure
+        class="tone-team"
+        label="The team’s figure"
+        data-tip="What’s won, plus each expected deal at the team’s odds for its stage"
+        amount={now.by_team()}
+      >
         "{roughly(then.by_team())} on {day_name(then.week)}"
       </Figure>
-      <Figure class="tone-history" label="History’s forecast" amount={now.by_history()}>
+      <Figure
+        class="tone-history"
+        label="History’s forecast"
+        data-tip="What’s won, plus each expected deal at its stage’s real close rate, plus the usual latecomers"
+        amount={now.by_history()}
+      >
         "{roughly(then.by_history())} on {day_name(then.week)}"
       </Figure>
     </dl>

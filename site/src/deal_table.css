@@ -1,0 +1,7 @@
+.row-link { font-weight: 600; text-decoration: underline dotted var(--input); text-underline-offset: 3px; white-space: nowrap }
+.paging { margin-top: 0.75rem }
+
+/* A tablet has no room for where a deal came from or its stage, unless the sizes are cut off. */
+@media (width < 72rem) {
+  #deals :global(tr > :is(:nth-child(3), :nth-child(4))) { display: none }
+}
