@@ -1,5 +1,7 @@
-import ./calendar { last_week }
-import ./deals { expected_total }
+import ./calendar { Span, last_week }
+import ./deals { expected_total, won_total }
+import ./fates { compare }
+import ./flow { Sink, Source }
 import ./forecast { forecast }
 
 test "no record is dated after the newest snapshot, and no account has two deals" {
@@ -24,4 +26,18 @@ test "the quarter looked safe six weeks ago, though not to history, and now it d
   (then, now) = (forecast(deals, latest_week - 6), forecast(deals, latest_week))
   expect then.by_history() < Period.q4.target < then.by_team()
   expect now.by_team() < Period.q4.target
+}
+
+test "every pair of snapshots that can be picked agrees with the forecasts beside it" {
+  set_time_limit(120s)
+  deals = invent_deals()
+  for to in first_week(Period.q1.quarter)..=latest_week {
+    now = forecast(deals, to)
+    for from in to - week_number(to) + 1..=to {
+      moves = compare(deals, Span { from, to })
+      expect Source.expected.total(moves) == expected_total(deals, from)
+      expect Sink.open.total(moves) == now.stages.sum(row => row.open)
+      expect Sink.won.total(moves) == now.won - won_total(deals, from)
+    }
+  }
 }

@@ -6,7 +6,7 @@ import ./deal_sheet { DealSheet }
 import ./deals { Deal, Stage }
 import ./fates { Move }
 import ./filters { Filter }
-import ./flow { Part, source_of }
+import ./flow { Part, sink_of, source_of }
 import ./words { signed, thousands }
 
 data Row {
@@ -33,7 +33,7 @@ fn row_of(deal: Deal, move: Move, share: Int) -> Row {
     owner: move.owner.label,
     origin: source_of(move.origin).label,
     stage: move.stage,
-    fate: move.fate().label,
+    fate: sink_of(move.fate()).label,
     tone: move.fate().name,
     postponements: move.postponements,
     before: move.before,

@@ -5,12 +5,7 @@ import ./deals { Deal, Dollars, Owner, Stage, Standing }
 // How a deal came to be part of the quarter.
 pub type Origin = expected | new | pulled_in
 
-pub table Fate | label: Str {
-  won          | "Won"
-  open         | "Still expected"
-  pushed       | "Pushed out"
-  lost         | "Lost"
-}
+pub type Fate = won | open | pushed | lost
 
 // Each fate is divided into details, which say more about how it came about.
 pub table Detail | fate: Fate | label: Str {
