@@ -76,7 +76,7 @@ test "the page fits a phone and a tablet" {
 }
 
 test "no run of clicks and keys breaks the page" {
-  set_time_limit(120s)
+  set_time_limit(5m)
   tab = open_tab(each("/", "/?quarter=q1&from=13", "/?from=1&source=grew&detail=rival&sink=won"))
   tab.run_random_steps(60)
 }

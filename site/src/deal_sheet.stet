@@ -1,7 +1,7 @@
 // One deal's history, as far as the later snapshot.
 import icons { Icon }
 import widgets/dialog
-import ./calendar { Week, day_name, last_week, quarter_name, quarter_of }
+import ./calendar { Week, day_name, last_week, quarter_of }
 import ./deals { Deal }
 import ./diary { events_until, promises_until }
 
@@ -39,7 +39,7 @@ view Promises(deal: Deal, week: Week) {
 
   <div class="promises">
     <div class="quarter-end" style.left="{scaled(quarter_end - deal.opened, length)}%">
-      <span>"End of {quarter_name(quarter_of(week))}"</span>
+      <span class="muted">"Quarter ends"</span>
     </div>
     for promise in promises {
       <p class={if promise.due > quarter_end { "tone-pushed" } else { "tone-open" }}>

@@ -5,3 +5,7 @@
 @media (width < 72rem) {
   #deals :global(tr > :is(:nth-child(3), :nth-child(4))) { display: none }
 }
+
+@media (40rem <= width < 60rem) {
+  #deals :global(tr > :is(:nth-child(6), :nth-child(7))) { display: none }
+}
