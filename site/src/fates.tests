@@ -41,3 +41,8 @@ test "a snapshot that's compared with itself leaves every deal where it was" {
   moves = compare([deal(0, [entry(1, 40)]), deal(0, [entry(5, 9)])], Span { from: 3, to: 3 })
   expect moves.map(move => (move.deal, move.fate(), move.before, move.after)) == [(1, :open, 5, 5)]
 }
+
+test "postponements are counted from the deal's opening to the later snapshot" {
+  slipping = deal(0, List.filled_by(7, age => entry(5, 6 + age)))
+  expect follow(slipping, 0, span)?.postponements == 4
+}

@@ -49,8 +49,8 @@ view Column(bars: List<Bar>, chosen: Part, on.pick: Part, ...div) {
     for bar in bars {
       <button
         class="plain node tone-{tone(bar.part)}"
-        style.top="{bar.top}%"
-        style.height="{bar.height}%"
+        style.top="{bar.top.round_to(2)}%"
+        style.height="{bar.height.round_to(2)}%"
         data-tip={meaning(bar.part)}
         aria-pressed={bar.part == chosen}
         on.click={on.pick(bar.part)}

@@ -52,3 +52,8 @@ test "a fate's label takes the click, and not the ribbons behind it" {
   tab.pointer_up()
   expect tab.address() == "/?sink=lost"
 }
+
+test "a bar is drawn to the same scale as its ribbons" {
+  tab = open_tab("/")
+  expect tab.attribute("Pushed out $2,921k", "style") == "top: 40.83%; height: 23.95%;"
+}

@@ -31,3 +31,10 @@ test "in a quarter's last week, both forecasts are what was won" {
   tab.click("Q2 2026")
   expect tab.count(css("[aria-label='Jun 26: team $3.62M, history $3.62M, won $3.62M']")) == 1
 }
+
+test "the axes and the dots are on the lines' scale" {
+  tab = open_tab("/")
+  expect tab.attribute(css(".level", text: "$5M"), "style") == "top: 28.57%;"
+  expect tab.attribute(css(".day", text: "Nov 13"), "style") == "left: 50%;"
+  expect tab.attribute(css("[aria-label^='Nov 13:'] .tone-team"), "style") == "top: 12.51%;"
+}

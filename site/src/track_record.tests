@@ -8,6 +8,9 @@ test "earlier forecasts are set against how their quarters ended" with test_tabs
   expect tab.texts(css(".trial .tone-history"))
     == ["History $4.01M 4% high", "History $4.44M 22% high", "History $4.15M 2% high"]
   expect tab.texts(css(".trial .tone-won")) == ["Won $3.84M", "Won $3.62M", "Won $4.07M"]
+
+  // Its $3.84M is set against the longest bar's $6.01M.
+  expect tab.attribute(css("header + .trial .tone-won .bar"), "style") == "width: 63.9%;"
   tab.click("Q1 2026")
   expect tab.texts(css(".trial h3")) == ["Q4 2025", "Q3 2025", "Q2 2025"]
 }

@@ -26,3 +26,9 @@ test "either snapshot's workings can be shown, and follow its date" {
   tab.click("Q2 2026")
   expect read_column(tab, 4) == "No history | No history | No history | No history"
 }
+
+test "each stage's odds are drawn to scale" {
+  tab = open_tab("/")
+  expect tab.attribute(css("tr:nth-child(4) .tone-team span"), "style") == "width: 85%;"
+  expect tab.attribute(css("tr:nth-child(4) .tone-history span"), "style") == "width: 46%;"
+}
