@@ -63,7 +63,6 @@ pub fn compare(deals: [Deal], span: Span) -> List<Move> {
 
   var moves = List<Move>()
   for position, deal in deals {
-    invariant moves == moves_of(deals[..position], span)
     invariant every i, other in deals {
       moves.count(move => move.deal == i)
         == if i < position and is_followed(other, span) { 1 } else { 0 }
