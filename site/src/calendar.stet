@@ -10,17 +10,35 @@ const first_friday = time.Date { year: first_year, month: 1, day: 3 }
 pub type Week = Size
 pub type Quarter = Size
 
-pub fn quarter_of(week: Week) -> Quarter { week / weeks_in_quarter }
+pub fn quarter_of(week: Week) -> Quarter {
+  claim 13 * result <= week < 13 * (result + 1)
 
-pub fn first_week(quarter: Quarter) -> Week { quarter * weeks_in_quarter }
+  week / weeks_in_quarter
+}
 
-pub fn last_week(quarter: Quarter) -> Week { first_week(quarter) + weeks_in_quarter - 1 }
+pub fn first_week(quarter: Quarter) -> Week {
+  claim quarter_of(result) == quarter and week_number(result) == 1
+
+  quarter * weeks_in_quarter
+}
+
+pub fn last_week(quarter: Quarter) -> Week {
+  claim quarter_of(result) == quarter and week_number(result) == 13
+
+  first_week(quarter) + weeks_in_quarter - 1
+}
 
 // A week's place in its quarter, from 1 to 13.
-pub fn week_number(week: Week) -> Int { week % weeks_in_quarter + 1 }
+pub fn week_number(week: Week) -> Int {
+  claim week == 13 * quarter_of(week) + result - 1
+
+  week % weeks_in_quarter + 1
+}
 
 // The week that's as far into `quarter` as `week` is into its own.
 pub fn same_week_in(quarter: Quarter, week: Week) -> Week {
+  claim quarter_of(result) == quarter and week_number(result) == week_number(week)
+
   first_week(quarter) + week % weeks_in_quarter
 }
 

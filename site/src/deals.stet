@@ -36,6 +36,9 @@ pub data Deal {
   outcome: Outcome? = none,
 } where entries.size > 0
 
+// The week of the last entry, and so of any outcome.
+pub spec fn Deal.last_entered(self) -> Int { @opened + @entries.size - 1 }
+
 pub type Status = open | won(week: Week) | lost(LossReason)
 
 // A deal as one snapshot shows it.
@@ -47,7 +50,20 @@ pub fn Deal.at(self, week: Week) -> Standing? {
 
   // An outcome shows from the week in which it came, and never before.
   claim if result is some(standing) {
-    (standing.status is :open) == (@outcome is none or week < @opened + @entries.size - 1)
+    (standing.status is :open) == (@outcome is none or week < @last_entered())
+  }
+
+  // It's the deal's own outcome, and a win is dated by the last entry.
+  claim match result?.status {
+    some(:won(won_in)) => @outcome == :won and won_in == @last_entered()
+    some(:lost(reason)) => @outcome == :lost(reason)
+    else => true
+  }
+
+  // The stage, size and close date are that week's. The last entry stands for every later week.
+  claim if result is some(standing) {
+    Entry { stage: standing.stage, amount: standing.amount, due: standing.due }
+      == @entries[if week <= @last_entered() { week - @opened } else { @entries.size - 1 }]
   }
 
   if week < @opened { return none }
@@ -65,6 +81,12 @@ pub fn Deal.at(self, week: Week) -> Standing? {
 
 // Returns the deal's standing if it was expected that week: open, and due by the quarter's end.
 pub fn Deal.expected_at(self, week: Week) -> Standing? {
+  claim result is none or result == @at(week)
+  claim (result is not none)
+    == (@at(week) is some(shown)
+      and shown.status is :open
+      and quarter_of(shown.due) <= quarter_of(week))
+
   standing = try @at(week)
   if standing.status is :open and quarter_of(standing.due) <= quarter_of(week) {
     standing
@@ -73,9 +95,15 @@ pub fn Deal.expected_at(self, week: Week) -> Standing? {
   }
 }
 
-pub fn Deal.expected_amount(self, week: Week) -> Dollars { @expected_at(week)?.amount else 0 }
+pub fn Deal.expected_amount(self, week: Week) -> Dollars {
+  claim result == if @expected_at(week) is some(standing) { standing.amount } else { 0 }
+
+  @expected_at(week)?.amount else 0
+}
 
 pub fn Deal.expected_in_stage(self, stage: Stage, week: Week) -> Dollars {
+  claim result == if @at(week)?.stage == stage { @expected_amount(week) } else { 0 }
+
   if @expected_at(week) is some(standing) and standing.stage == stage { standing.amount } else { 0 }
 }
 
@@ -86,11 +114,16 @@ pub fn expected_total(deals: [Deal], week: Week) -> Int {
 
 // Says whether the deal was won in a week from `since` to `week`, including both.
 pub fn Deal.was_won(self, since: Int, week: Week) -> Bool {
+  claim result == (@outcome == :won and since <= @last_entered() <= week)
+
   @at(week) is some(standing) and standing.status is :won(won_in) and won_in >= since
 }
 
 // What the deal had brought in for the quarter that `week` is in, by that week.
 pub fn Deal.won_amount(self, week: Week) -> Dollars {
+  spec is_banked = @outcome == :won and first_week(quarter_of(week)) <= @last_entered() <= week
+  claim result == if is_banked { @entries[@entries.size - 1].amount } else { 0 }
+
   if @was_won(first_week(quarter_of(week)), week) { @at(week)?.amount else 0 } else { 0 }
 }
 
@@ -98,6 +131,9 @@ pub fn won_total(deals: [Deal], week: Week) -> Int { deals.sum(deal => deal.won_
 
 // Counts the times that the close date had been moved later by `week`, in the deal's whole life.
 pub fn Deal.postponements(self, week: Week) -> Int {
+  spec entered = min(week, @last_entered()) - @opened + 1
+  claim result == range_list(1, entered).count(age => @entries[age].due > @entries[age - 1].due)
+
   var count = 0
   for age in 1..min(@entries.size, week - @opened + 1) {
     if @entries[age].due > @entries[age - 1].due { count += 1 }

@@ -8,6 +8,13 @@ test "a snapshot shows a deal as it stood that week" {
   expect won.at(5000) == won.at(4)
 }
 
+test "a snapshot has that week's stage and close date, and says why a deal was lost" {
+  reason = each(LossReason.rival, :price, :no_decision)
+  lost = deal(2, [entry(5, 8), entry(5, 30, stage: :contract)], outcome: :lost(reason))
+  expect lost.at(2) == Standing { stage: :demo, amount: 5, due: 8, status: :open }
+  expect lost.at(3) == Standing { stage: :contract, amount: 5, due: 30, status: :lost(reason) }
+}
+
 test "expected money is what's open and due by the quarter's last week, or overdue" {
   deals = [
     deal(14, [entry(1, 25)]),

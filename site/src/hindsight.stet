@@ -35,6 +35,11 @@ pub proof fn sums_ignore_the_future(deals: [Deal], stage: Stage, week: Week) {
     last = deals.size - 1
     sums_ignore_the_future(deals[..last], stage, week)
     deal_ignores_the_future(deals[last], stage, week)
+
+    // Without this step, the last claim takes a long search.
+    prove known.sum(deal => latecomer_money(deal, week))
+      == known_by(deals[..last], week).sum(deal => latecomer_money(deal, week))
+        + latecomer_money(deals[last], week)
   }
 }
 
