@@ -42,6 +42,19 @@ pub spec fn is_followed(deal: Deal, span: Span) -> Bool {
     or any week in span.from..=span.to { deal.expected_at(week) is not none }
 }
 
+// Says whether `week` is the first snapshot of the span in which the deal was expected or newly
+// won.
+pub spec fn joins_in(deal: Deal, span: Span, week: Week) -> Bool {
+  span.from <= week <= span.to
+    and counts_in(deal, span, week)
+    and every earlier in span.from..week { not counts_in(deal, span, earlier) }
+}
+
+spec fn counts_in(deal: Deal, span: Span, week: Week) -> Bool {
+  deal.expected_at(week) is not none
+    or (deal.outcome == :won and span.from < deal.last_entered() <= week)
+}
+
 pub spec fn moves_of(deals: [Deal], span: Span) -> [Move] {
   if deals.is_empty() { return [] }
   last = deals.size - 1
@@ -95,6 +108,45 @@ pub fn follow(deal: Deal, position: Size, span: Span) -> Move? {
     match deal.expected_at(span.from) {
       some(first) => move.origin == :expected and move.before == first.amount
       none => move.origin != :expected
+    }
+  }
+
+  // Any other is new if the earlier snapshot didn't have it, and otherwise it was pulled in from a
+  // later quarter.
+  claim match result?.origin {
+    some(:new) => deal.at(span.from) is none
+    some(:pulled_in) => deal.at(span.from) is some(first)
+      and first.status is :open
+      and quarter_of(first.due) > span.quarter()
+    else => true
+  }
+
+  // Every deal starts with the size and the stage that it joined with, whichever week that was.
+  claim if result is some(move) {
+    any week in span.from..=span.to {
+      joins_in(deal, span, week)
+        and deal.at(week) is some(first)
+        and move.before == first.amount
+        and move.stage == first.stage
+    }
+  }
+
+  claim if result is some(move) {
+    move.owner == deal.owner and move.postponements == deal.postponements(span.to)
+  }
+
+  // Each detail means what its label says.
+  claim if result is some(move) and deal.at(span.to) is some(last) {
+    match move.detail {
+      :on_time => last.status is :won(_) and move.postponements == 0
+      :late => last.status is :won(_) and move.postponements > 0
+      :advanced => move.fate() == :open and Int(last.stage) > Int(move.stage)
+      :stalled => move.fate() == :open and Int(last.stage) <= Int(move.stage)
+      :next_quarter => last.status is :open and quarter_of(last.due) == span.quarter() + 1
+      :further => last.status is :open and quarter_of(last.due) >= span.quarter() + 2
+      :rival => last.status == :lost(:rival)
+      :price => last.status == :lost(:price)
+      :no_decision => last.status == :lost(:no_decision)
     }
   }
 

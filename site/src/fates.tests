@@ -46,3 +46,30 @@ test "postponements are counted from the deal's opening to the later snapshot" {
   slipping = deal(0, List.filled_by(7, age => entry(5, 6 + age)))
   expect follow(slipping, 0, span)?.postponements == 4
 }
+
+test "a deal has only moved up a stage if it ends at a later one than it started at" {
+  (demo, contract) = (entry(5, 9), entry(5, 9, stage: :contract))
+  expect story(deal(2, [demo, contract])) == "expected 5 > advanced 5"
+  expect story(deal(2, [contract, demo])) == "expected 5 > stalled 5"
+  expect story(deal(2, [demo, contract, demo])) == "expected 5 > stalled 5"
+  expect story(deal(2, [contract, demo, contract])) == "expected 5 > stalled 5"
+}
+
+test "a deal that joins twice starts with the size and stage that it first joined with" {
+  entries = [
+    entry(5, 20, stage: :discovery),
+    entry(6, 12, stage: :proposal),
+    entry(7, 20),
+    entry(8, 12),
+  ]
+  expect follow(deal(2, entries, owner: :tom), 3, Span { from: 2, to: 5 }) == Move {
+    deal: 3,
+    owner: :tom,
+    origin: :pulled_in,
+    detail: :stalled,
+    stage: :proposal,
+    before: 6,
+    after: 8,
+    postponements: 1,
+  }
+}
