@@ -1,7 +1,7 @@
 // The proofs that the flow chart's totals agree, with each other and with the snapshots.
-import ./calendar { Span }
+import ./calendar { Span, Week, quarter_of }
 import ./deals { Deal }
-import ./fates { Detail, Fate, Move, compare, follow, moves_of }
+import ./fates { Detail, Fate, Move, compare, follow, is_followed, joins_in, moves_of }
 import ./flow { Part, Sink, Source, money, sink_of, source_of }
 
 // A deal arrives at its old size and ends at its new one, and the difference is shown by itself.
@@ -82,5 +82,72 @@ proof fn move_matches_snapshots(deal: Deal, position: Size, span: Span) {
       and Part { sink: :open }.share(move) == deal.expected_amount(span.to)
       and Part { sink: :won }.share(move) == won
     none => deal.expected_amount(span.from) == 0 and deal.expected_amount(span.to) == 0 and won == 0
+  }
+}
+
+// Totals that agree could still be wrong together. So each bar is also worked out here from the
+// deals' own snapshots, without a Move or a Part.
+pub proof fn bars_match_the_deals(deals: [Deal], span: Span, source: Source, sink: Sink) {
+  claim money(Part { source }, compare(deals, span))
+    == deals.sum(deal => coming_from(source, deal, span))
+  claim money(Part { sink }, compare(deals, span)) == deals.sum(deal => going_to(sink, deal, span))
+
+  moves_match_the_deals(deals, span, source, sink)
+}
+
+spec fn coming_from(source: Source, deal: Deal, span: Span) -> Int {
+  if not is_followed(deal, span) { return 0 }
+  start = starting_size(deal, span, span.to)
+  is_new = deal.at(span.from) is none
+  match source {
+    :expected => deal.expected_amount(span.from)
+    :new => if is_new { start } else { 0 }
+    :pulled_in => if not is_new and deal.expected_at(span.from) is none { start } else { 0 }
+    :grew => max(size_at(deal, span.to) - start, 0)
+  }
+}
+
+spec fn going_to(sink: Sink, deal: Deal, span: Span) -> Int {
+  if not is_followed(deal, span) { return 0 }
+  last = deal.at(span.to) else return 0
+  is_due_later = quarter_of(last.due) > span.quarter()
+  match sink {
+    :won => if last.status is :won(_) { last.amount } else { 0 }
+    :open => if last.status is :open and not is_due_later { last.amount } else { 0 }
+    :pushed => if last.status is :open and is_due_later { last.amount } else { 0 }
+    :lost => if last.status is :lost(_) { last.amount } else { 0 }
+    :shrank => max(starting_size(deal, span, span.to) - last.amount, 0)
+  }
+}
+
+// The size that the deal joined the span with, or 0 if it hadn't joined by `week`.
+spec fn starting_size(deal: Deal, span: Span, week: Week) -> Int {
+  claim every joined in span.from..=week {
+    if joins_in(deal, span, joined) { result == size_at(deal, joined) }
+  }
+
+  if joins_in(deal, span, week) { return size_at(deal, week) }
+  if week > span.from { starting_size(deal, span, week - 1) } else { 0 }
+}
+
+spec fn size_at(deal: Deal, week: Week) -> Int { deal.at(week)?.amount else 0 }
+
+proof fn moves_match_the_deals(deals: [Deal], span: Span, source: Source, sink: Sink) {
+  claim money(Part { source }, moves_of(deals, span))
+    == deals.sum(deal => coming_from(source, deal, span))
+  claim money(Part { sink }, moves_of(deals, span)) == deals.sum(deal => going_to(sink, deal, span))
+
+  if deals.size > 0 {
+    last = deals.size - 1
+    moves_match_the_deals(deals[..last], span, source, sink)
+    move_matches_its_deal(deals[last], last, span, source, sink)
+  }
+}
+
+proof fn move_matches_its_deal(deal: Deal, position: Size, span: Span, source: Source, sink: Sink) {
+  claim match follow(deal, position, span) {
+    some(move) => Part { source }.share(move) == coming_from(source, deal, span)
+      and Part { sink }.share(move) == going_to(sink, deal, span)
+    none => coming_from(source, deal, span) == 0 and going_to(sink, deal, span) == 0
   }
 }
