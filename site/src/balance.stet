@@ -36,6 +36,24 @@ pub proof fn ribbons_fill_their_sink(moves: [Move], sink: Sink?) {
   if moves.size > 0 { ribbons_fill_their_sink(moves[..moves.size - 1], sink) }
 }
 
+// The third column divides each fate exactly.
+pub proof fn details_fill_their_fate(moves: [Move], fate: Fate) {
+  spec sink = sink_of(fate)
+  claim money(Part { sink }, moves) == Detail.all.sum(detail => money(Part { sink, detail }, moves))
+
+  if moves.size > 0 { details_fill_their_fate(moves[..moves.size - 1], fate) }
+}
+
+// A detail has the final sizes of just its own deals, and they all come by way of its own fate.
+pub proof fn details_have_their_own_deals(moves: [Move], sink: Sink, detail: Detail) {
+  spec own = moves.sum(move => if move.detail == detail { move.after } else { 0 })
+  claim money(Part { sink, detail }, moves) == if sink == sink_of(detail.fate) { own } else { 0 }
+
+  if moves.size > 0 {
+    details_have_their_own_deals(moves[..moves.size - 1], sink, detail)
+  }
+}
+
 spec fn by_source(sink: Sink?, moves: [Move]) -> Int {
   money(Part { source: :expected, sink }, moves)
     + money(Part { source: :new, sink }, moves)

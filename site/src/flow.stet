@@ -42,6 +42,15 @@ fn Part.carries(self, source: Source, sink: Sink, detail: Detail?) -> Bool {
 
 // The money that's in both parts, or none if they name different places in one column.
 pub fn Part.overlap(self, other: Part) -> Part? {
+  claim every source: Source {
+    every sink: Sink {
+      every detail: Detail? {
+        (result is some(both) and both.carries(source, sink, detail))
+          == (@carries(source, sink, detail) and other.carries(source, sink, detail))
+      }
+    }
+  }
+
   if clash(@source, other.source) or clash(@sink, other.sink) or clash(@detail, other.detail) {
     return none
   }

@@ -1,6 +1,6 @@
 // Places the flow chart's bars and ribbons. Lengths are percentages of the chart's height.
 import ./fates { Detail, Move }
-import ./flow { Part, Sink, Source, sink_of }
+import ./flow { Part, Sink, Source, money, sink_of }
 
 // The money takes up this much of a column, and the gaps leave room to label even an empty bar.
 const money_height = 64.0
@@ -19,6 +19,19 @@ pub data Layout {
 }
 
 pub fn lay_out(moves: [Move]) -> Layout {
+  // Each place has one bar, and every bar and ribbon has the sum that balance.stet is about.
+  claim result.sources.map(bar => bar.part) == Source.all.map(source => Part { source })
+  claim result.sinks.map(bar => bar.part) == Sink.all.map(sink => Part { sink })
+  claim result.details.map(bar => bar.part)
+    == Detail.all.map(detail => Part { sink: sink_of(detail.fate), detail })
+  claim every bar in result.sources + result.sinks + result.details {
+    bar.amount == money(bar.part, moves)
+  }
+
+  claim every ribbon in result.into_sinks + result.into_details {
+    ribbon.amount == money(ribbon.part, moves)
+  }
+
   scale = money_height / F64(max(Part {}.total(moves), 1))
   sources = stack(Source.all.map(source => Part { source }), moves, scale)
   sinks = stack(Sink.all.map(sink => Part { sink }), moves, scale)
