@@ -1,52 +1,13 @@
 // The deals behind whatever has been clicked on.
-import fields
 import extra/data_table { Query, column }
 import ./calendar { Span, day_name }
+import ./deal_rows { rows_of }
 import ./deal_sheet { DealSheet }
-import ./deals { Deal, Stage }
+import ./deals { Deal }
 import ./fates { Move }
 import ./filters { Filter }
-import ./flow { Part, sink_of, source_of }
+import ./flow { Part }
 import ./words { signed, thousands }
-
-data Row {
-  deal: Size,
-  account: Text,
-  owner: Text,
-  origin: Text,
-  stage: Stage,
-  fate: Text,
-  tone: Text,
-  postponements: Int,
-  before: Int,
-  change: Int,
-  after: Int,
-  share: Int,
-}
-
-Row is fields.Fields
-
-fn row_of(deal: Deal, move: Move, share: Int) -> Row {
-  Row {
-    deal: move.deal,
-    account: deal.account,
-    owner: move.owner.label,
-    origin: source_of(move.origin).label,
-    stage: move.stage,
-    fate: sink_of(move.fate()).label,
-    tone: move.fate().name,
-    postponements: move.postponements,
-    before: move.before,
-    change: move.after - move.before,
-    after: move.after,
-    share,
-  }
-}
-
-fn rows_of(deals: [Deal], moves: [Move], filter: Filter) -> List<Row> {
-  rows = moves.map(move => row_of(deals[move.deal], move, filter.share(move)))
-  rows.filter(row => row.share > 0).sorted_by(row => -row.share)
-}
 
 pub view DealTable(deals: List<Deal>, moves: List<Move>, span: Span, filter: Filter) {
   var query = Query { page_size: 10 }

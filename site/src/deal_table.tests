@@ -33,3 +33,21 @@ test "a search finds a deal, and an empty choice says what to do" {
   tab.visit("/?sink=pushed&delays=zero&source=expected")
   expect tab.is_visible("No deals fit. Clear the selection, or pick other weeks.")
 }
+
+test "the table's pages have each chosen deal once, and add up to what was clicked" {
+  tab = open_tab("/")
+  tab.click(css(".node.tone-shrank"))
+  var accounts = List<Text>(), total = 0
+  loop {
+    accounts += tab.texts(css("#deals .row-link"))
+    for share in tab.texts(css("#deals tbody b")) {
+      total += share.replace("$", "").replace("k", "").to_int() else panic("that's not a size")
+    }
+
+    if tab.is_disabled("Next page") { break }
+    tab.click("Next page")
+  }
+
+  expect total == 362 and Set.of(accounts).size == accounts.size
+  expect tab.is_visible("Shrank: $362k in {accounts.size} deals")
+}

@@ -1,0 +1,77 @@
+// The list of the deals behind whatever has been clicked on, with the largest share first.
+import fields
+import ./deals { Deal, Stage }
+import ./fates { Move }
+import ./filters { Filter, chosen_deals, chosen_money }
+import ./flow { sink_of, source_of }
+
+// `share` is how much of the deal's money is in what was clicked.
+pub data Row {
+  deal: Size,
+  account: Text,
+  owner: Text,
+  origin: Text,
+  stage: Stage,
+  fate: Text,
+  tone: Text,
+  postponements: Int,
+  before: Int,
+  change: Int,
+  after: Int,
+  share: Int,
+}
+
+pub Row is fields.Fields
+
+fn row_of(deal: Deal, move: Move, share: Int) -> Row {
+  Row {
+    deal: move.deal,
+    account: deal.account,
+    owner: move.owner.label,
+    origin: source_of(move.origin).label,
+    stage: move.stage,
+    fate: sink_of(move.fate()).label,
+    tone: move.fate().name,
+    postponements: move.postponements,
+    before: move.before,
+    change: move.after - move.before,
+    after: move.after,
+    share,
+  }
+}
+
+pub fn rows_of(deals: [Deal], moves: [Move], filter: Filter) -> List<Row> {
+  // The list adds up to what was clicked, in money and in deals.
+  claim result.sum(row => row.share) == chosen_money(filter, moves)
+  claim result.size == chosen_deals(filter, moves)
+
+  // A deal is listed if any of its money was chosen, however little, and none is repeated.
+  claim every position: Size {
+    result.count(row => row.deal == position)
+      == moves.count(move => move.deal == position and filter.share(move) > 0)
+  }
+
+  claim every row in result {
+    any move in moves {
+      describes(row, move, deals) and row.share == filter.share(move)
+    }
+  }
+
+  claim every i in 1..result.size { result[i - 1].share >= result[i].share }
+
+  rows = moves.map(move => row_of(deals[move.deal], move, filter.share(move)))
+  rows.filter(row => row.share > 0).sorted_by(row => -row.share)
+}
+
+spec fn describes(row: Row, move: Move, deals: [Deal]) -> Bool {
+  row.deal == move.deal
+    and deals.get(move.deal)?.account == row.account
+    and row.owner == move.owner.label
+    and row.origin == source_of(move.origin).label
+    and row.stage == move.stage
+    and row.fate == sink_of(move.fate()).label
+    and row.postponements == move.postponements
+    and row.before == move.before
+    and row.before + row.change == row.after
+    and row.after == move.after
+}

@@ -1,0 +1,22 @@
+import ./calendar { Span }
+import ./examples { deal, entry }
+import ./fates { compare }
+import ./flow { Part }
+
+test "a deal is listed for even a dollar of what was clicked, and not for nothing" {
+  deals = [
+    deal(2, [entry(1, 9)]),
+    deal(2, [entry(900, 40)]),
+    deal(2, [entry(50, 9), entry(49, 9)]),
+    deal(2, [entry(30, 9), entry(10, 9)], owner: :tom),
+  ]
+  moves = compare(deals, Span { from: 2, to: 3 })
+  (filter, expected) = each(
+    (Filter {}, "2: $50, 3: $30, 0: $1"),
+    (Filter { part: Part { sink: :shrank } }, "3: $20, 2: $1"),
+    (Filter { part: Part { sink: :open }, owner: :tom }, "3: $10"),
+    (Filter { part: Part { sink: :won } }, ""),
+  )
+  listed = rows_of(deals, moves, filter).map(row => "{row.deal}: ${row.share}")
+  expect listed.join(", ") == expected
+}
