@@ -43,15 +43,30 @@ pub fn record_of(deal: Deal, stage: Stage, week: Week) -> CloseRate {
 
 // Returns none unless the deal was expected, at this stage, in the same week of that quarter.
 pub fn closed_in(deal: Deal, stage: Stage, week: Week, quarter: Quarter) -> Bool? {
+  claim (result is not none) == (deal.expected_at(same_week_in(quarter, week))?.stage == stage)
+  claim if result is some(is_won) {
+    is_won == (deal.outcome == :won and deal.last_entered() <= last_week(quarter))
+  }
+
   standing = try deal.expected_at(same_week_in(quarter, week))
   if standing.stage != stage { return none }
   deal.was_won(first_week(quarter), last_week(quarter))
+}
+
+// What an amount is worth if it comes in `wins` times out of `tries`, rounded down to a dollar.
+pub spec fn at_odds(amount: Int, wins: Int, tries: Int) -> Int {
+  claim if amount >= 0 and wins >= 0 and tries > 0 {
+    result * tries <= amount * wins < (result + 1) * tries
+  }
+
+  if tries > 0 { amount * wins / tries } else { 0 }
 }
 
 // A stage that has no history adds nothing to a forecast.
 pub fn CloseRate.applied_to(self, amount: Int) -> Int {
   require amount >= 0
   claim 0 <= result <= amount
+  claim result == at_odds(amount, @won, @seen)
 
   if @seen == 0 { 0 } else { amount * @won / @seen }
 }

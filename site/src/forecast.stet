@@ -1,7 +1,7 @@
 // Two forecasts of a quarter. Both add what's been won to a share of what's still expected, but one
 // takes that share from the team's odds, and the other from history.
 import ./calendar { Week, quarter_of }
-import ./close_rates { CloseRate, close_rate, record_of }
+import ./close_rates { CloseRate, at_odds, close_rate, record_of }
 import ./deals { Deal, Stage, won_total }
 import ./hindsight { known_by, sums_ignore_the_future }
 import ./latecomers { latecomer_money }
@@ -9,27 +9,59 @@ import ./latecomers { latecomer_money }
 // `open` is the money that's expected at this stage.
 pub data StageForecast { key stage: Stage, open: Int, rate: CloseRate } where open >= 0
 
-pub fn StageForecast.by_team(self) -> Int { @open * @stage.team_percent / 100 }
+pub fn StageForecast.by_team(self) -> Int {
+  claim result == at_odds(@open, @stage.team_percent, 100)
 
-pub fn StageForecast.by_history(self) -> Int { @rate.applied_to(@open) }
+  @open * @stage.team_percent / 100
+}
+
+pub fn StageForecast.by_history(self) -> Int {
+  claim result == at_odds(@open, @rate.won, @rate.seen)
+
+  @rate.applied_to(@open)
+}
 
 // `past_latecomers` is what unexpected deals went on to bring in, over all the earlier quarters.
 pub data Forecast { key week: Week, won: Int, stages: List<StageForecast>, past_latecomers: Int }
   where past_latecomers >= 0
 
 // History allows for as much from latecomers as the average quarter has had.
-pub fn Forecast.latecomers(self) -> Int { @past_latecomers / max(quarter_of(@week), 1) }
+pub fn Forecast.latecomers(self) -> Int {
+  spec quarters = quarter_of(@week)
+  claim if quarters > 0 {
+    result * quarters <= @past_latecomers < (result + 1) * quarters
+  }
 
-pub fn Forecast.by_team(self) -> Int { @won + @stages.sum(row => row.by_team()) }
+  claim 0 <= result <= @past_latecomers
+
+  @past_latecomers / max(quarter_of(@week), 1)
+}
+
+pub fn Forecast.by_team(self) -> Int {
+  claim result == @won + @stages.sum(row => at_odds(row.open, row.stage.team_percent, 100))
+
+  // It never forgets money that's been won, and never counts a deal for more than its size.
+  claim @won <= result <= @won + @stages.sum(row => row.open)
+
+  @won + @stages.sum(row => row.by_team())
+}
 
 pub fn Forecast.by_history(self) -> Int {
-  // It never forgets money that's been won, and never counts a deal for more than its size.
+  claim result
+    == @won + @stages.sum(row => at_odds(row.open, row.rate.won, row.rate.seen)) + @latecomers()
+
+  // It has the same bounds as the team's figure, apart from its allowance.
   claim @won <= result <= @won + @stages.sum(row => row.open) + @latecomers()
 
   @won + @stages.sum(row => row.by_history()) + @latecomers()
 }
 
 pub fn forecast(deals: [Deal], week: Week) -> Forecast {
+  claim result.week == week
+
+  // Each expected dollar is given the odds of just one stage.
+  claim result.stages.sum(row => row.open) == deals.sum(deal => deal.expected_amount(week))
+
   // Every figure can be worked out from records that have had all of the later weeks erased.
   spec known = known_by(deals, week)
   claim result.won == known.sum(deal => deal.won_amount(week))
@@ -38,6 +70,7 @@ pub fn forecast(deals: [Deal], week: Week) -> Forecast {
   claim every row in result.stages { comes_from(row, known, week) }
 
   proof sums_ignore_the_future(deals, :discovery, week)
+  proof stages_divide_what_is_expected(deals, week)
   Forecast {
     week,
     won: won_total(deals, week),
@@ -58,4 +91,13 @@ fn forecast_stage(deals: [Deal], stage: Stage, week: Week) -> StageForecast {
   proof sums_ignore_the_future(deals, stage, week)
   open = deals.sum(deal => deal.expected_in_stage(stage, week))
   StageForecast { stage, open, rate: close_rate(deals, stage, week) }
+}
+
+proof fn stages_divide_what_is_expected(deals: [Deal], week: Week) {
+  claim Stage.all.sum(stage => deals.sum(deal => deal.expected_in_stage(stage, week)))
+    == deals.sum(deal => deal.expected_amount(week))
+
+  if deals.size > 0 {
+    stages_divide_what_is_expected(deals[..deals.size - 1], week)
+  }
 }

@@ -41,3 +41,17 @@ test "what happens the week after a forecast doesn't change it" {
   expect forecast(won, 14) == forecast(lost, 14)
   expect forecast(won, 15) != forecast(lost, 15)
 }
+
+test "each stage gets its own odds, rounded down to a dollar" {
+  (stage, by_team) = each((Stage.discovery, 149), (:demo, 349), (:proposal, 599), (:contract, 849))
+  past = [entry(10, 5, stage: stage), entry(10, 5, stage: :contract)]
+  made = forecast(
+    [
+      deal(1, past, outcome: :won),
+      deal(1, past, outcome: :lost(:price)),
+      deal(14, [entry(999, 20, stage: stage)]),
+    ],
+    14,
+  )
+  expect (made.by_team(), made.by_history()) == (by_team, 499)
+}

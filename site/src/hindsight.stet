@@ -6,6 +6,9 @@ import ./latecomers { latecomer_money, unexpected_win }
 
 // The records as they were in `week`, without the deals that were opened afterward.
 pub spec fn known_by(deals: [Deal], week: Week) -> [Deal] {
+  // If this erased too little, the proofs below would say nothing.
+  claim every deal in result { deal.last_entered() <= week }
+
   if deals.is_empty() { return [] }
   last = deals.size - 1
   earlier = known_by(deals[..last], week)
@@ -14,6 +17,8 @@ pub spec fn known_by(deals: [Deal], week: Week) -> [Deal] {
 
 // Erases the deal's later entries, and its outcome if that was still to come.
 fn cut_short(deal: Deal, week: Week) -> Deal {
+  claim if deal.opened <= week < deal.last_entered() { result.outcome is none }
+
   kept = week - deal.opened + 1
   if not (0 < kept < deal.entries.size) { return deal }
   Deal { ..deal, entries: deal.entries[..kept], outcome: none }

@@ -1,7 +1,8 @@
 // Part of every quarter comes from deals that weren't expected until late in it. Close rates can't
 // see those, so a forecast that left them out would nearly always be too low.
 import ./calendar { Quarter, Week, last_week, quarter_of, same_week_in }
-import ./deals { Deal, Dollars }
+import ./close_rates { closed_in }
+import ./deals { Deal, Dollars, Stage }
 
 // What the deal brought to earlier quarters after this week of them, without having been expected.
 pub fn latecomer_money(deal: Deal, week: Week) -> Int {
@@ -14,10 +15,29 @@ pub fn latecomer_money(deal: Deal, week: Week) -> Int {
 }
 
 pub fn unexpected_win(deal: Deal, week: Week, quarter: Quarter) -> Dollars {
+  spec is_latecomer = deal.outcome == :won
+    and same_week_in(quarter, week) < deal.last_entered() <= last_week(quarter)
+    and deal.expected_at(same_week_in(quarter, week)) is none
+  claim result == if is_latecomer { deal.entries[deal.entries.size - 1].amount } else { 0 }
+
   (then, end) = (same_week_in(quarter, week), last_week(quarter))
   if deal.was_won(then + 1, end) and deal.expected_at(then) is none {
     deal.won_amount(end)
   } else {
     0
   }
+}
+
+// History neither misses a past quarter's win nor counts it twice. By that week it had been won
+// already, or it's in the close rate of one stage, or it's a latecomer.
+pub proof fn each_win_counts_once(deal: Deal, week: Week, quarter: Quarter) {
+  require quarter < quarter_of(week)
+
+  spec won = deal.won_amount(last_week(quarter))
+  spec in_close_rates =
+    Stage.all.sum(stage => if closed_in(deal, stage, week, quarter) == true { won } else { 0 })
+  claim won
+    == deal.won_amount(same_week_in(quarter, week))
+      + in_close_rates
+      + unexpected_win(deal, week, quarter)
 }
