@@ -1,25 +1,8 @@
 // How both forecasts did in earlier quarters, when they were made just as far in.
-import ./calendar {
-  Quarter, Week, day_name, last_week, quarter_name, quarter_of, same_week_in, week_number,
-}
-import ./deals { Deal, won_total }
-import ./forecast { forecast }
+import ./calendar { Week, day_name, quarter_name, week_number }
+import ./deals { Deal }
+import ./trials { trials_before }
 import ./words { percent, roughly }
-
-const quarters_shown = 3
-
-data Trial { key quarter: Quarter, by_team: Int, by_history: Int, won: Int }
-
-fn trials_before(deals: [Deal], week: Week) -> List<Trial> {
-  var trials = List<Trial>()
-  for quarter in reverse max(quarter_of(week) - quarters_shown, 0)..quarter_of(week) {
-    made = forecast(deals, same_week_in(quarter, week))
-    won = won_total(deals, last_week(quarter))
-    trials.push(Trial { quarter, by_team: made.by_team(), by_history: made.by_history(), won })
-  }
-
-  trials
-}
 
 pub view TrackRecord(deals: List<Deal>, week: Week) {
   live trials = trials_before(deals, week)
