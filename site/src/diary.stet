@@ -9,9 +9,26 @@ pub data Event { week: Week, kind: Kind, text: Text }
 // In the week `made`, the deal was said to be closing in the week `due`.
 pub data Promise { key made: Week, due: Week }
 
+spec fn times(kind: Kind, events: [Event]) -> Int { events.count(event => event.kind == kind) }
+
 pub fn events_until(deal: Deal, until: Week) -> List<Event> {
+  // It tells of nothing later, and agrees with the deal's row on its outcome and postponements.
+  spec status = deal.at(until)?.status
+  claim every event in result { deal.opened <= event.week <= until }
+  claim times(:won, result) == if status is some(:won(_)) { 1 } else { 0 }
+  claim times(:lost, result) == if status is some(:lost(_)) { 1 } else { 0 }
+  claim times(:pushed, result) == deal.postponements(until)
+
   var events = List<Event>()
   for age, entry in deal.entries {
+    invariant age == 0 or deal.opened + age - 1 <= until
+    invariant times(:won, events)
+      == if age == deal.entries.size and deal.outcome == :won { 1 } else { 0 }
+    invariant times(:lost, events)
+      == if age == deal.entries.size and deal.outcome is some(:lost(_)) { 1 } else { 0 }
+    invariant times(:pushed, events)
+      == range_list(1, age).count(i => deal.entries[i].due > deal.entries[i - 1].due)
+
     week = deal.opened + age
     if week > until { break }
 
@@ -22,13 +39,17 @@ pub fn events_until(deal: Deal, until: Week) -> List<Event> {
     }
 
     if age == deal.entries.size - 1 and deal.outcome is some(outcome) { news.push(ending(outcome)) }
-    for (kind, text) in news { events.push(Event { week, kind, text }) }
+    events += news.map(((kind, text)) => Event { week, kind, text })
   }
 
   events
 }
 
 pub fn promises_until(deal: Deal, until: Week) -> List<Promise> {
+  claim every promise in result {
+    promise.made <= until and deal.at(promise.made)?.due == promise.due
+  }
+
   var promises = List<Promise>()
   for age, entry in deal.entries {
     made = deal.opened + age

@@ -1,3 +1,4 @@
+import ./deals { LossReason }
 import ./examples { deal, entry }
 
 test "a diary has each change, and stops at the week that it's asked for" {
@@ -17,4 +18,14 @@ test "a diary has each change, and stops at the week that it's asked for" {
   ]
   expect events_until(busy, 1).size == 4
   expect promises_until(busy, 1) == [Promise { made: 0, due: 4 }, Promise { made: 1, due: 3 }]
+}
+
+test "a lost deal's diary ends with the reason" {
+  (reason, text) = each(
+    (LossReason.rival, "Lost to a rival"),
+    (:price, "Lost on price"),
+    (:no_decision, "Lost when the buyer went quiet"),
+  )
+  lost = deal(3, [entry(5000, 9), entry(5000, 9)], outcome: :lost(reason))
+  expect events_until(lost, 50).last() == Event { week: 4, kind: :lost, text }
 }
