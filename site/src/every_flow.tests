@@ -1,0 +1,165 @@
+// Reads the flow chart, and all that it filters, back in every quarter, and compares them with the
+// plain model.
+import test_tabs { BrowserTab, css, open_tab }
+import ./company { invent_deals }
+import ./model { Story, in_percent, in_thousands, stories_of, total, week_of }
+
+with test_tabs
+
+fn caption(stories: [Story], labels: [Text]) -> Text {
+  (amount, count) = total(stories, labels)
+  if count == 0 {
+    "No deals"
+  } else {
+    "{in_thousands(amount)} in {count.with_noun("deal", "deals")}"
+  }
+}
+
+fn ribbons_in(stories: [Story]) -> List<List<Text>> {
+  var ribbons = List<List<Text>>()
+  for source in model.sources {
+    for sink in model.sinks { ribbons.push([source, sink]) }
+  }
+
+  for detail in model.details { ribbons.push([detail]) }
+  ribbons.filter(labels => total(stories, labels).0 > 0)
+}
+
+fn ribbon_name(stories: [Story], labels: [Text]) -> Text {
+  "{labels.join(" → ")}: {caption(stories, labels)}"
+}
+
+fn check_flow_chart(tab: BrowserTab, stories: [Story]) {
+  bars = model.sources + model.sinks + model.details
+  expect tab.texts(css(".node")) == bars.map(bar => "{bar} {in_thousands(total(stories, [bar]).0)}")
+  terms = [
+    ("", "Expected"), ("+ ", "New deals"), ("+ ", "Pulled in"), ("+ ", "Grew"), ("− ", "Won"),
+    ("− ", "Pushed out"), ("− ", "Lost"), ("− ", "Shrank"), ("= ", "Still expected"),
+  ]
+  expect tab.texts(css(".bridge li"))
+    == terms.map(((sign, bar)) => "{sign}{in_thousands(total(stories, [bar]).0)} {bar}")
+
+  ribbons = ribbons_in(stories)
+  expect tab.count(css(".ribbon")) == ribbons.size
+  for ribbon in ribbons {
+    expect tab.count(css(".ribbon[aria-label='{ribbon_name(stories, ribbon)}']")) == 1
+  }
+}
+
+fn check_findings(tab: BrowserTab, stories: [Story]) {
+  kinds: List<(Text, List<Text>, Text)> = [
+    ("Pushed out", model.owners, "pushed out was _’s"),
+    ("Lost", model.stages, "lost had been at _"),
+    ("Still expected", ["3 times or more"], "still expected has been postponed _"),
+  ]
+  var cards = List<Text>()
+  for (sink, groups, sentence) in kinds {
+    top = groups.max_by(group => total(stories, [sink, group]).0) else panic("there are no groups")
+    (amount, whole) = (total(stories, [sink, top]).0, total(stories, [sink]).0)
+    if amount == 0 { continue }
+    share = "{in_percent(amount, whole)} of the {in_thousands(whole)}"
+    cards.push("{share} {sentence.replace("_", top)}. Show these deals")
+  }
+
+  expect tab.texts(css(".findings button")) == cards
+}
+
+fn check_small_charts(tab: BrowserTab, stories: [Story], chosen: [Text]) {
+  var bars = List<Text>()
+  for chart in [model.owners, model.stages, model.delays] {
+    others = chosen.filter(label => not chart.has(label))
+    for bar in chart {
+      (amount, count) = total(stories, others + [bar])
+      bars.push("{bar} {in_thousands(amount)} {count}")
+    }
+  }
+
+  expect tab.texts(css(".charts button")) == bars
+}
+
+fn row_of(story: Story, chosen: [Text]) -> Text {
+  change = story.after - story.before
+  sign = if change < 0 { "−" } else { "+" }
+  cells: List<Text> = [
+    story.account,
+    story.owner,
+    story.source,
+    story.stage,
+    story.sink,
+    "{story.postponements}",
+    in_thousands(story.before),
+    if change == 0 { "–" } else { "{sign}{in_thousands(change.abs())}" },
+    in_thousands(story.after),
+    in_thousands(story.money(chosen)),
+  ]
+  cells.join(" | ")
+}
+
+// Goes through all of the table's pages.
+fn check_deals(tab: BrowserTab, stories: [Story], chosen: [Text]) {
+  var rows = List<Text>()
+  loop {
+    for cells in tab.texts(css("#deals tbody tr > *")).chunks(10) { rows.push(cells.join(" | ")) }
+    if tab.count("Next page") == 0 or tab.is_disabled("Next page") { break }
+    tab.click("Next page")
+  }
+
+  listed = stories.filter(story => story.money(chosen) > 0).sorted_by(story => -story.money(chosen))
+  expect rows == listed.map(story => row_of(story, chosen))
+}
+
+// A single week has the smallest ribbons and findings, which are the easiest to lose.
+test "the flow and the findings are right for each week, and for each quarter so far" {
+  set_time_limit(5m)
+  deals = invent_deals()
+  quarter = each(1, 2, 3, 4)
+  tab = open_tab("/")
+  for to in 1..=if quarter == 4 { 11 } else { 13 } {
+    for from in Set.of([1, max(to - 1, 1)]) {
+      tab.visit("/?quarter=q{quarter}&from={from}&to={to}")
+      stories = stories_of(deals, week_of(quarter, from), week_of(quarter, to))
+      check_flow_chart(tab, stories)
+      check_small_charts(tab, stories, [])
+      check_findings(tab, stories)
+    }
+  }
+}
+
+test "each ribbon of each quarter filters the charts, and lists all of its deals" {
+  set_time_limit(5m)
+  quarter = each(1, 2, 3, 4)
+  stories = stories_of(invent_deals(), week_of(quarter, 3), week_of(quarter, 8))
+  tab = open_tab("/?from=3&to=8")
+  tab.click("Q{quarter} 2026")
+  for ribbon in ribbons_in(stories) {
+    tab.press_in(ribbon_name(stories, ribbon), "enter")
+    expect tab.texts(css("#deals hgroup p")) == [ribbon_name(stories, ribbon)]
+    check_small_charts(tab, stories, ribbon)
+    check_deals(tab, stories, ribbon)
+  }
+}
+
+test "a bar from each small chart narrows the choice, and a second click widens it again" {
+  set_time_limit(5m)
+  quarter = each(1, 2, 3, 4)
+  stories = stories_of(invent_deals(), week_of(quarter, 2), week_of(quarter, 10))
+  tab = open_tab("/?quarter=q{quarter}&from=2&to=10")
+  tab.click(css(".sinks .tone-pushed"))
+  var chosen: List<Text> = ["Pushed out"]
+  clicks: List<(Text, Text)> = [
+    ("Marcus Bell", "Marcus Bell"), ("Proposal", "Proposal"), ("Twice", "Postponed twice"),
+  ]
+  for (label, name) in clicks + clicks {
+    tab.click(css(".charts [aria-label^='{name}:']"))
+    chosen = if chosen.has(label) {
+      chosen.filter(other => other != label)
+    } else {
+      chosen + [label]
+    }
+
+    names = clicks.filter(click => chosen.has(click.0)).map(click => " · {click.1}")
+    expect tab.texts(css(".breakdown hgroup p")) == [caption(stories, chosen) + names.join("")]
+    check_small_charts(tab, stories, chosen)
+    check_deals(tab, stories, chosen)
+  }
+}

@@ -1,0 +1,132 @@
+// A slow, plain version of the rules in README.md, for the page tests to compare the page with. It
+// reads the deals' own entries, and must never call the page's code, or a slip would be in both.
+import ./deals { Deal, Entry }
+
+pub const owners: List<Text> = [
+  "Amara Obi", "Dev Raman", "Hana Sato", "Inês Duarte", "Marcus Bell", "Tom Lindqvist",
+]
+
+pub const stages: List<Text> = ["Discovery", "Demo", "Proposal", "Contract"]
+pub const delays: List<Text> = ["Never", "Once", "Twice", "3 times or more"]
+pub const sources: List<Text> = ["Expected", "New deals", "Pulled in", "Grew"]
+pub const sinks: List<Text> = ["Won", "Still expected", "Pushed out", "Lost", "Shrank"]
+
+pub const details: List<Text> = [
+  "Won on time", "Won after a delay", "Moved up a stage", "No progress", "To next quarter",
+  "Even further out", "Lost to a rival", "Lost on price", "Buyer went quiet",
+]
+
+// Week `number` of a quarter of 2026. Both count from 1, as they do in the page's address.
+pub fn week_of(quarter: Int, number: Int) -> Int { 52 + 13 * (quarter - 1) + number - 1 }
+
+fn entries_by(deal: Deal, week: Int) -> [Entry] {
+  deal.entries[..(week - deal.opened + 1).clamp(0, deal.entries.size)]
+}
+
+fn entry_in(deal: Deal, week: Int) -> Entry {
+  entries_by(deal, week).last() else panic("the deal hadn't been opened")
+}
+
+fn is_closed(deal: Deal, week: Int) -> Bool {
+  deal.outcome is not none and entries_by(deal, week).size == deal.entries.size
+}
+
+fn is_expected(deal: Deal, week: Int) -> Bool {
+  deal.opened <= week and not is_closed(deal, week) and entry_in(deal, week).due / 13 <= week / 13
+}
+
+fn is_won_between(deal: Deal, earlier: Int, later: Int) -> Bool {
+  deal.outcome == :won and is_closed(deal, later) and not is_closed(deal, earlier)
+}
+
+// What happened to one deal, in the words that the page should use.
+pub data Story {
+  account: Text,
+  owner: Text,
+  source: Text,
+  stage: Text,
+  sink: Text,
+  detail: Text,
+  postponements: Int,
+  before: Int,
+  after: Int,
+}
+
+pub fn stories_of(deals: [Deal], from: Int, to: Int) -> List<Story> {
+  deals.filter_map(deal => story_of(deal, from, to))
+}
+
+fn story_of(deal: Deal, from: Int, to: Int) -> Story? {
+  weeks = List.filled_by(to - from + 1, i => from + i)
+  joined =
+    try weeks.first_where(week => is_expected(deal, week) or is_won_between(deal, from, week))
+  (first, last) = (entry_in(deal, joined), entry_in(deal, to))
+
+  var postponements = 0, promised = deal.entries[0].due
+  for entry in entries_by(deal, to) {
+    if entry.due > promised { postponements += 1 }
+    promised = entry.due
+  }
+
+  outcome = if is_closed(deal, to) { deal.outcome } else { none }
+  (sink, detail) = match outcome {
+    some(:won) if postponements > 0 => ("Won", "Won after a delay")
+    some(:won) => ("Won", "Won on time")
+    some(:lost(:rival)) => ("Lost", "Lost to a rival")
+    some(:lost(:price)) => ("Lost", "Lost on price")
+    some(:lost(:no_decision)) => ("Lost", "Buyer went quiet")
+    none if last.due / 13 > to / 13 + 1 => ("Pushed out", "Even further out")
+    none if last.due / 13 > to / 13 => ("Pushed out", "To next quarter")
+    none if Int(first.stage) < Int(last.stage) => ("Still expected", "Moved up a stage")
+    none => ("Still expected", "No progress")
+  }
+
+  source = if is_expected(deal, from) {
+    "Expected"
+  } else if deal.opened <= from {
+    "Pulled in"
+  } else {
+    "New deals"
+  }
+
+  Story {
+    account: deal.account,
+    owner: owners[Int(deal.owner)],
+    source,
+    stage: stages[Int(first.stage)],
+    sink,
+    detail,
+    postponements,
+    before: first.amount,
+    after: last.amount,
+  }
+}
+
+// How much of the deal's money has every one of these labels.
+pub fn Story.money(self, labels: [Text]) -> Int {
+  groups: List<Text> = [@owner, @stage, delays[min(@postponements, 3)]]
+  routes: List<(List<Text>, Int)> = [
+    ([@source, @sink, @detail], min(@before, @after)),
+    (["Grew", @sink, @detail], max(@after - @before, 0)),
+    ([@source, "Shrank"], max(@before - @after, 0)),
+  ]
+  routes.sum(((places, amount)) => if labels.all(label => groups.has(label) or places.has(label)) {
+    amount
+  } else {
+    0
+  })
+}
+
+// The money that has all of the labels, and the number of deals that it's in.
+pub fn total(stories: [Story], labels: [Text]) -> (Int, Int) {
+  amounts = stories.map(story => story.money(labels))
+  (amounts.sum(), amounts.count(amount => amount != 0))
+}
+
+pub fn in_thousands(amount: Int) -> Text {
+  if amount == 0 { "$0" } else { "${((amount + 500) / 1000).with_commas()}k" }
+}
+
+pub fn in_percent(part: Int, whole: Int) -> Text {
+  "{if whole == 0 { 0 } else { (200 * part + whole) / (2 * whole) }}%"
+}
