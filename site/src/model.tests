@@ -130,3 +130,78 @@ pub fn in_thousands(amount: Int) -> Text {
 pub fn in_percent(part: Int, whole: Int) -> Text {
   "{if whole == 0 { 0 } else { (200 * part + whole) / (2 * whole) }}%"
 }
+
+// Of the `seen` deals that earlier quarters expected at this stage, `closed` were won in time.
+pub data StageLine { open: Int, closed: Int, seen: Int, team: Int, history: Int }
+
+pub data Outlook { lines: List<StageLine>, won: Int, latecomers: Int, team: Int, history: Int }
+
+pub fn outlook_in(deals: [Deal], week: Int) -> Outlook {
+  // The same week of each earlier quarter, with that quarter's last week.
+  past = List.filled_by(week / 13, quarter => (13 * quarter + week % 13, 13 * quarter + 12))
+
+  var lines = List<StageLine>()
+  for stage, percent in [15, 35, 60, 85] {
+    var closed = 0, seen = 0
+    for (then, end) in past {
+      seen += deals.count(deal => is_expected_at(stage, deal, then))
+      closed += deals.count(
+        deal => is_expected_at(stage, deal, then) and is_won_between(deal, then, end)
+      )
+    }
+
+    open = worth(deals, week, deal => is_expected_at(stage, deal, week))
+    history = if seen == 0 { 0 } else { open * closed / seen }
+    lines.push(StageLine { open, closed, seen, team: open * percent / 100, history })
+  }
+
+  unexpected = past.sum(
+    ((then, end)) => worth(
+      deals,
+      end,
+      deal => is_won_between(deal, then, end) and not is_expected(deal, then),
+    )
+  )
+  latecomers = if past.is_empty() { 0 } else { unexpected / past.size }
+  won = won_by(deals, week)
+  Outlook {
+    lines,
+    won,
+    latecomers,
+    team: won + lines.sum(line => line.team),
+    history: won + lines.sum(line => line.history) + latecomers,
+  }
+}
+
+// What the quarter had won by this week of it.
+pub fn won_by(deals: [Deal], week: Int) -> Int {
+  worth(deals, week, deal => is_won_between(deal, week - week % 13 - 1, week))
+}
+
+fn is_expected_at(stage: Int, deal: Deal, week: Int) -> Bool {
+  is_expected(deal, week) and Int(entry_in(deal, week).stage) == stage
+}
+
+fn worth(deals: [Deal], week: Int, is_counted: fn(Deal) -> Bool) -> Int {
+  deals.sum(deal => if is_counted(deal) { entry_in(deal, week).amount } else { 0 })
+}
+
+pub fn in_brief(amount: Int) -> Text {
+  if amount < 1000 { return "${amount}" }
+  if amount < 999_500 { return in_thousands(amount) }
+  "${(F64((amount + 5000) / 10_000) / 100.0).to_fixed(2)}M"
+}
+
+// Names a Friday of 2026. The first is January 2.
+pub fn day_of(week: Int) -> Text {
+  var day = 2 + 7 * (week - 52)
+  for (month, length) in [
+    ("Jan", 31), ("Feb", 28), ("Mar", 31), ("Apr", 30), ("May", 31), ("Jun", 30),
+    ("Jul", 31), ("Aug", 31), ("Sep", 30), ("Oct", 31), ("Nov", 30),
+  ] {
+    if day <= length { return "{month} {day}" }
+    day -= length
+  }
+
+  "Dec {day}"
+}

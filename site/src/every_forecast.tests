@@ -1,0 +1,142 @@
+// Reads the forecasts back in every quarter, and compares them with the plain model.
+import test_tabs { BrowserTab, css, open_tab }
+import ./company { invent_deals }
+import ./deals { Deal }
+import ./model { Outlook, day_of, in_brief, in_percent, outlook_in, week_of, won_by }
+
+with test_tabs
+
+// Each quarter of 2026, with its target and the number of snapshots that it has.
+const quarters = [(1, 3_600_000, 13), (2, 3_800_000, 13), (3, 4_000_000, 13), (4, 4_800_000, 11)]
+
+fn style(tab: BrowserTab, selector: Str) -> Text? { tab.attribute(css(selector), "style") }
+
+fn depth(amount: Int, ceiling: Int) -> F64 {
+  (100.0 - 100.0 * F64(amount) / F64(ceiling)).round_to(2)
+}
+
+fn fraction(part: Int, whole: Int) -> F64 { (100.0 * F64(part) / F64(whole)).round_to(1) }
+
+test "each quarter's chart has its own target, and each week's own forecasts" {
+  (quarter, target, weeks) = quarters[each(0..4)]
+  deals = invent_deals()
+  outlooks = List.filled_by(weeks, i => outlook_in(deals, week_of(quarter, i + 1)))
+  tab = open_tab("/?quarter=q{quarter % 4 + 1}")
+  tab.click("Q{quarter} 2026")
+
+  // The scale is read from the axis, and has to have room for everything.
+  millions = tab.count(css(".level")) - 1
+  ceiling = millions * 1_000_000
+  expect tab.attribute(css(".level", text: "${millions}M"), "style") == "top: 0%;"
+  expect target <= ceiling and outlooks.all(made => max(made.team, made.history) <= ceiling)
+
+  expect tab.texts(css(".legend .dashed")) == ["Target, {in_brief(target)}"]
+  expect style(tab, ".target") == "top: {depth(target, ceiling)}%;"
+
+  expect tab.count(css(".plot .week")) == weeks
+  for column, series in ["team", "history", "won"] {
+    var points = List<Text>()
+    for i, made in outlooks {
+      (left, top) = (fraction(i, 12), depth([made.team, made.history, made.won][column], ceiling))
+      figures =
+        "team {in_brief(made.team)}, history {in_brief(made.history)}, won {in_brief(made.won)}"
+      marks = "[aria-label='{day_of(week_of(quarter, i + 1))}: {figures}']"
+      expect style(tab, marks) == "left: {left}%;"
+      expect style(tab, "{marks} .tone-{series}") == "top: {top}%;"
+      points.push("{left},{top}")
+    }
+
+    expect tab.attribute(css("polyline.tone-{series}"), "points") == points.join(" ")
+  }
+}
+
+fn against(target: Int, team: Int) -> Text {
+  if team < target {
+    "{in_brief(target - team)} short of target"
+  } else {
+    "{in_brief(team - target)} above target"
+  }
+}
+
+fn check_summary(tab: BrowserTab, deals: [Deal], from: Int, to: Int, target: Int) {
+  (then, now) = (outlook_in(deals, from), outlook_in(deals, to))
+  moved = if now.team < then.team { "fell" } else { "rose" }
+  weeks = (to - from).with_noun("week", "weeks")
+  expect tab.texts(css(".summary h2, .summary p")) == [
+    "The team’s figure {moved} {in_brief((now.team - then.team).abs())} in {weeks}",
+    "On {day_of(from)} the quarter looked {against(target, then.team)}. "
+      + "By {day_of(to)} it was {against(target, now.team)}.",
+  ]
+  expect tab.texts(css(".summary dt, .summary dd")) == [
+    "Won by {day_of(to)}",
+    in_brief(now.won),
+    "{in_percent(now.won, target)} of the {in_brief(target)} target",
+    "The team’s figure",
+    in_brief(now.team),
+    "{in_brief(then.team)} on {day_of(from)}",
+    "History’s forecast",
+    in_brief(now.history),
+    "{in_brief(then.history)} on {day_of(from)}",
+  ]
+}
+
+fn read_column(tab: BrowserTab, number: Int) -> List<Text> {
+  tab.texts(css(".workings tbody tr > :nth-child({number})")).filter(text => text != "")
+}
+
+fn in_dollars(amounts: [Int]) -> List<Text> { amounts.map(amount => "${amount.with_commas()}") }
+
+fn check_workings(tab: BrowserTab, made: Outlook) {
+  expect read_column(tab, 2) == in_dollars(made.lines.map(line => line.open))
+  expect tab.texts(css(".odds .tone-history"))
+    == made.lines.map(line => "History {in_percent(line.closed, line.seen)}")
+  expect read_column(tab, 4) == made.lines.map(line => if line.seen > 0 {
+    "{line.closed} of {line.seen}"
+  } else {
+    "No history"
+  })
+
+  expect read_column(tab, 5)
+    == in_dollars(made.lines.map(line => line.history) + [made.latecomers, made.won, made.history])
+  expect read_column(tab, 6)
+    == in_dollars(made.lines.map(line => line.team) + [0, made.won, made.team])
+}
+
+fn verdict(said: Int, won: Int) -> Text {
+  if said == won { return "{in_brief(said)} exact" }
+  "{in_brief(said)} {in_percent((said - won).abs(), won)} {if said < won { "low" } else { "high" }}"
+}
+
+fn check_track_record(tab: BrowserTab, deals: [Deal], week: Int) {
+  var lines = List<Text>()
+  for then in [week - 13, week - 26, week - 39] {
+    (made, won) = (outlook_in(deals, then), won_by(deals, then - then % 13 + 12))
+    lines += [
+      "Q{then % 52 / 13 + 1} {2025 + then / 52}",
+      "Team {verdict(made.team, won)}",
+      "History {verdict(made.history, won)}",
+      "Won {in_brief(won)}",
+    ]
+  }
+
+  expect tab.texts(css(".trial > *")) == lines
+}
+
+test "the headline, the track record and the workings follow the dates through each quarter" {
+  set_time_limit(5m)
+  (quarter, target, weeks) = quarters[each(0..4)]
+  deals = invent_deals()
+  tab = open_tab("/?from=1&to=1")
+  tab.click("Q{quarter} 2026")
+  for number in 1..weeks {
+    (from, to) = (week_of(quarter, number), week_of(quarter, min(number + 3, weeks)))
+    tab.type("From", day_of(from))
+    tab.type("To", day_of(to))
+    check_summary(tab, deals, from, to, target)
+    check_track_record(tab, deals, from)
+    for week in [from, to] {
+      tab.click("As of {day_of(week)}")
+      check_workings(tab, outlook_in(deals, week))
+    }
+  }
+}
