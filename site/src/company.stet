@@ -21,6 +21,14 @@ pub fn newest_week(quarter: Quarter) -> Week { min(last_week(quarter), latest_we
 pub fn Period.span(self, from: Int?, to: Int?) -> Span {
   claim result.quarter() == @quarter and result.to <= latest_week
 
+  // Two snapshots that exist, and are in order, are the ones that are shown.
+  claim if from is some(first)
+      and to is some(second)
+      and 1 <= first <= second <= 13
+      and first_week(@quarter) + second - 1 <= latest_week {
+    week_number(result.from) == first and week_number(result.to) == second
+  }
+
   newest = week_number(newest_week(@quarter))
   later = (to else newest).clamp(1, newest)
   earlier = (from else (later - 6)).clamp(1, later)
