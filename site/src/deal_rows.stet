@@ -70,6 +70,7 @@ spec fn describes(row: Row, move: Move, deals: [Deal]) -> Bool {
     and row.origin == source_of(move.origin).label
     and row.stage == move.stage
     and row.fate == sink_of(move.fate()).label
+    and row.tone == move.fate().name
     and row.postponements == move.postponements
     and row.before == move.before
     and row.before + row.change == row.after

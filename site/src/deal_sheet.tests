@@ -27,3 +27,18 @@ test "a deal's history stops at the later snapshot" {
   tab.click("Bramble Health")
   expect tab.texts(css(".diary li:last-child")) == ["Nov 6 Won"]
 }
+
+test "a promise for the quarter's last day is inside it, and a later one isn't shown until it's made" {
+  tab = open_tab("/")
+  tab.type("Search these deals", "tamarack energy")
+  tab.click("Tamarack Energy")
+  expect tab.texts(css(".promises .tone-open")) == ["Jul 31", "Sep 4", "Dec 25"]
+  expect tab.texts(css(".promises .tone-pushed")) == ["Mar 12"]
+
+  // It was opened on June 12, so the quarter ends 28 weeks into the 39 that are drawn.
+  expect tab.attribute(css(".quarter-end"), "style") == "left: 71.8%;"
+  tab.click("Close")
+  tab.type("To", "Nov 13")
+  tab.click("Tamarack Energy")
+  expect tab.texts(css(".promises p")) == ["Jul 31", "Sep 4", "Dec 25"]
+}

@@ -46,6 +46,19 @@ fn check_flow_chart(tab: BrowserTab, stories: [Story]) {
   }
 }
 
+// The money takes up 64 of the chart's height, and each edge of a ribbon is drawn to 0.01.
+fn check_lit_ribbons(tab: BrowserTab, stories: [Story], chosen: [Text]) {
+  lit = ribbons_in(stories).filter(ribbon => total(stories, ribbon + chosen).0 > 0)
+  expect tab.count(css(".lit")) == lit.size
+  for ribbon in lit {
+    path = tab.attribute(css("[aria-label='{ribbon_name(stories, ribbon)}'] + .lit"), "d") else ""
+    [top, .., bottom] =
+      path.words().list().filter_map(word => word.to_float()) else panic("the ribbon isn't lit")
+    height = 64.0 * F64(total(stories, ribbon + chosen).0) / F64(total(stories, []).0)
+    expect (bottom - top - height).abs() <= 0.01
+  }
+}
+
 fn check_findings(tab: BrowserTab, stories: [Story]) {
   kinds: List<(Text, List<Text>, Text)> = [
     ("Pushed out", model.owners, "pushed out was _’s"),
@@ -77,6 +90,12 @@ fn check_small_charts(tab: BrowserTab, stories: [Story], chosen: [Text]) {
   expect tab.texts(css(".charts button")) == bars
 }
 
+// The last column, "In selection", is only there once part of the flow chart has been clicked.
+fn column_count(chosen: [Text]) -> Int {
+  places = model.sources + model.sinks + model.details
+  if chosen.any(label => places.has(label)) { 10 } else { 9 }
+}
+
 fn row_of(story: Story, chosen: [Text]) -> Text {
   change = story.after - story.before
   sign = if change < 0 { "−" } else { "+" }
@@ -92,14 +111,17 @@ fn row_of(story: Story, chosen: [Text]) -> Text {
     in_thousands(story.after),
     in_thousands(story.money(chosen)),
   ]
-  cells.join(" | ")
+  cells[..column_count(chosen)].join(" | ")
 }
 
 // Goes through all of the table's pages.
 fn check_deals(tab: BrowserTab, stories: [Story], chosen: [Text]) {
   var rows = List<Text>()
   loop {
-    for cells in tab.texts(css("#deals tbody tr > *")).chunks(10) { rows.push(cells.join(" | ")) }
+    for cells in tab.texts(css("#deals tbody tr > *")).chunks(column_count(chosen)) {
+      rows.push(cells.join(" | "))
+    }
+
     if tab.count("Next page") == 0 or tab.is_disabled("Next page") { break }
     tab.click("Next page")
   }
@@ -144,8 +166,12 @@ test "a bar from each small chart narrows the choice, and a second click widens 
   quarter = each(1, 2, 3, 4)
   stories = stories_of(invent_deals(), week_of(quarter, 2), week_of(quarter, 10))
   tab = open_tab("/?quarter=q{quarter}&from=2&to=10")
-  tab.click(css(".sinks .tone-pushed"))
-  var chosen: List<Text> = ["Pushed out"]
+  var chosen = List<Text>()
+  if each(false, true) {
+    tab.click(css(".sinks .tone-pushed"))
+    chosen.push("Pushed out")
+  }
+
   clicks: List<(Text, Text)> = [
     ("Marcus Bell", "Marcus Bell"), ("Proposal", "Proposal"), ("Twice", "Postponed twice"),
   ]
@@ -159,6 +185,7 @@ test "a bar from each small chart narrows the choice, and a second click widens 
 
     names = clicks.filter(click => chosen.has(click.0)).map(click => " · {click.1}")
     expect tab.texts(css(".breakdown hgroup p")) == [caption(stories, chosen) + names.join("")]
+    check_lit_ribbons(tab, stories, chosen)
     check_small_charts(tab, stories, chosen)
     check_deals(tab, stories, chosen)
   }

@@ -86,7 +86,9 @@ fn read_column(tab: BrowserTab, number: Int) -> List<Text> {
 
 fn in_dollars(amounts: [Int]) -> List<Text> { amounts.map(amount => "${amount.with_commas()}") }
 
-fn check_workings(tab: BrowserTab, made: Outlook) {
+fn check_workings(tab: BrowserTab, deals: [Deal], week: Int) {
+  made = outlook_in(deals, week)
+  expect tab.has_text(css(".workings hgroup"), "week {week % 13 + 1} of the {week / 13} earlier")
   expect read_column(tab, 2) == in_dollars(made.lines.map(line => line.open))
   expect tab.texts(css(".odds .tone-history"))
     == made.lines.map(line => "History {in_percent(line.closed, line.seen)}")
@@ -120,6 +122,7 @@ fn check_track_record(tab: BrowserTab, deals: [Deal], week: Int) {
   }
 
   expect tab.texts(css(".trial > *")) == lines
+  expect tab.has_text(css(".track-record hgroup"), "{day_of(week)} is week {week % 13 + 1}.")
 }
 
 test "the headline, the track record and the workings follow the dates through each quarter" {
@@ -136,7 +139,7 @@ test "the headline, the track record and the workings follow the dates through e
     check_track_record(tab, deals, from)
     for week in [from, to] {
       tab.click("As of {day_of(week)}")
-      check_workings(tab, outlook_in(deals, week))
+      check_workings(tab, deals, week)
     }
   }
 }

@@ -57,3 +57,17 @@ test "a bar is drawn to the same scale as its ribbons" {
   tab = open_tab("/")
   expect tab.attribute("Pushed out $2,921k", "style") == "top: 40.83%; height: 23.95%;"
 }
+
+test "a ribbon has the color of its fate, except that growth keeps its own" {
+  tab = open_tab("/")
+  for (ribbon, tone) in [
+    ("Expected → Won", "won"),
+    ("New deals → Pushed out", "pushed"),
+    ("Expected → Shrank", "shrank"),
+    ("Grew → Won", "grew"),
+    ("Grew → Lost", "grew"),
+    ("Lost on price", "lost"),
+  ] {
+    expect tab.count(css("g.tone-{tone} > [aria-label^='{ribbon}:']")) == 1
+  }
+}
