@@ -50,6 +50,13 @@ pub fn promises_until(deal: Deal, until: Week) -> List<Promise> {
     promise.made <= until and deal.at(promise.made)?.due == promise.due
   }
 
+  // No close date that had been given by then is left out.
+  claim every age, entry in deal.entries {
+    if deal.opened + age <= until {
+      any promise in result { promise.due == entry.due }
+    }
+  }
+
   var promises = List<Promise>()
   for age, entry in deal.entries {
     made = deal.opened + age
