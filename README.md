@@ -34,9 +34,14 @@ The brief leaves these open, so they were decided here.
   deal that was pushed out and then lost is lost.
 - **Resizing isn't a fate.** A deal that's cut from $100k to $80k and then won sends $80k to Won and
   $20k to Shrank. Growth comes in on a ribbon of its own.
-- A deal that joined the quarter midway has the size and stage that it joined with as its start.
+- A deal that joined the quarter midway has the size and stage that it joined with as its start. It's
+  **new** if the first snapshot didn't have it, and otherwise it was **pulled in**.
 - A **postponement** is any move of the close date to a later week, from the deal's opening to the
-  second snapshot.
+  second snapshot. **Won on time** means that it was never postponed.
+- A deal has **moved up a stage** if it ends at a later one than it started at. One that moved back
+  is under "No progress".
+- In the list of deals, **In selection** is the column that adds up to what was clicked. It's shown
+  once part of the flow chart is chosen. Until then, a deal counts for the larger of its two sizes.
 - **The team's figure** is what's been won, plus the expected deals at the team's fixed odds for
   each stage.
 - **History's forecast** replaces those odds with real ones: of the deals that were expected at that
@@ -48,37 +53,60 @@ The brief leaves these open, so they were decided here.
 
 These hold for any deals and any two snapshots of a quarter, and not just the invented ones. They're
 about calls that return, so a sum too large for 64 bits would be a panic and not a wrong answer.
+Each proof stops at the values that a view is given, and none says what's drawn.
 
+- **A snapshot shows a deal as it stood that week:** its size, stage and close date, and its own
+  outcome once that has come. "Expected", "won" and "postponed" are tied to the deal's entries too,
+  and the proofs below build on them (`deals.stet`, `calendar.stet`).
 - **Each deal has exactly one fate.** A followed deal appears once and any other not at all, and its
-  fate and final size are those of the second snapshot (`fates.stet`).
+  fate and final size are those of the second snapshot. Its salesperson, postponements, starting size
+  and stage, where it came from and its place in the third column are proved too (`fates.stet`).
 - **Changes in size are shown separately.** A deal enters at its old size and reaches its fate at
   its new one. The difference is under Grew or Shrank, and none is under another fate
   (`balance.stet`).
-- **The totals agree.** What goes into the chart comes out, and the ribbons between its first two
-  columns add up to their bars. Expected, Still expected and Won match totals that are read straight
-  from the snapshots (`balance.stet`).
+- **The totals agree.** What goes into the chart comes out, the ribbons' money adds up to their
+  bars', and the third column adds up to each fate. Every bar of the first two columns matches a
+  total that's worked out straight from the deals' snapshots (`balance.stet`, `flow_layout.stet`).
+- **The small charts add up to what was clicked,** in money and in deals, leaving aside any click in
+  that chart itself. Each bar has just its own deals, and its colored pieces add up to it
+  (`filters.stet`, `subtotals.stet`).
+- **The list of deals is complete, and adds up to what was clicked.** A deal with any of that money
+  is in it once, with its own figures, and the largest share is first (`deal_rows.stet`).
+- **No finding is dropped,** however small. Each has the right amounts, and names no salesperson or
+  stage while another had more (`findings.stet`).
+- **A deal's history stops at the second snapshot.** It has as many postponements as the deal's row,
+  says Won or Lost just when the deal was, and leaves out no promised date (`diary.stet`).
+- **Both forecasts are worked out as described above.** Each stage's expected money is taken at the
+  team's odds or at its close rate, and rounded down to a dollar. The close rates and the allowance
+  count the right deals, and no past win is in both. Neither forecast is less than what's been won,
+  or more than that plus all that's expected and any allowance (`forecast.stet`, `close_rates.stet`,
+  `latecomers.stet`).
 - **A forecast has no hindsight.** Its totals and close rates are just what they'd be with every
-  later deal, entry and outcome erased (`forecast.stet`, `hindsight.stet`).
-- History's forecast is never less than what's been won, or more than that plus all that's expected
-  and the allowance (`forecast.stet`).
+  later deal, entry and outcome erased. The track record uses those same forecasts, and only quarters
+  that had ended (`forecast.stet`, `hindsight.stet`, `trials.stet`).
 
 ## What's only tested
 
-- The code and the claims share their definitions of a snapshot, of "expected" and of "won in time".
-  Those are tested on deals written by hand, as are applying the odds, counting postponements, the
-  starting size of a deal that joined midway, and the flow chart's third column.
-- That the small charts add up to what was clicked, and that the ribbons cover their bars on screen,
-  are tested on generated deals.
-- All that's drawn or clicked. Page tests read back figures, lists, lines and ribbons, and compare
-  them with answers that were worked out apart from this code.
+- That each view is given the right quarter, dates, target and selection, and shows what it's given.
+  That includes the table's pages and its search, which can hide rows of the proved list.
+- The numbers that were chosen for the team's odds and the targets, the labels, the wording and
+  other lines of a deal's history, and how money and dates are written.
+- That every ribbon with money is drawn, that the ribbons cover their bars, and where everything else
+  is placed.
+
+`model.tests` is a plain second version of the rules, which calls none of the page's code. In each of
+the four quarters, `every_flow.tests` and `every_forecast.tests` compare the page with it: every
+week's forecasts, the flow for each week and for each quarter so far, and for one pair of dates, the
+small charts and every row behind each ribbon. Other pairs of dates aren't all read back. The other
+page tests have fixed figures, so changing the invented deals means working those out again.
 
 Nothing proves that a forecast is right, which is why the page shows each one's record.
 
 ## The code
 
-It's in site/src. The rules are in `calendar`, `deals`, `fates`, `flow`, `filters`, `close_rates`,
-`latecomers` and `forecast`, which is a good order to read them in. `company` invents the deals, and
-`app` puts the views together.
+It's in site/src. The rules are in `calendar`, `deals`, `fates`, `flow`, `filters`, `deal_rows`,
+`findings`, `diary`, `close_rates`, `latecomers`, `forecast` and `trials`, which is a good order to
+read them in. `company` invents the deals, and `app` puts the views together.
 
 The page uses Stet's look, data table, range slider, tabs, sheet, tooltips and icons. There's no part
 for charts, so those are drawn by hand. Ribbons have their own caption in place of a tooltip, which

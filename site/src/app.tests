@@ -1,5 +1,5 @@
-// The figures in the page tests were worked out from the invented deals by a separate program,
-// which shared no code with the page.
+// The fixed figures in the page tests were worked out from the invented deals by a separate
+// program, which shared no code with the page.
 import test_tabs { css, open_tab }
 
 with test_tabs
