@@ -15,6 +15,24 @@ pub proof fn resizing_is_separate(move: Move, other: Fate) {
   claim if other != move.fate() { Part { sink: sink_of(other) }.share(move) == 0 }
 }
 
+// No change in size goes missing. Whatever a followed deal gained or lost from week to week is
+// under Grew or Shrank, even if it wasn't expected in those weeks.
+pub proof fn no_resizing_is_hidden(deal: Deal, position: Size, span: Span) {
+  claim if follow(deal, position, span) is some(move) {
+    Part { source: :grew }.share(move) - Part { sink: :shrank }.share(move)
+      == weekly_changes(deal, span.from, span.to)
+  }
+}
+
+spec fn weekly_changes(deal: Deal, from: Week, to: Week) -> Int {
+  claim if to >= max(from, deal.opened) {
+    result == size_at(deal, to) - size_at(deal, max(from, deal.opened))
+  }
+
+  if to <= from or to <= deal.opened { return 0 }
+  weekly_changes(deal, from, to - 1) + size_at(deal, to) - size_at(deal, to - 1)
+}
+
 // What goes into the chart comes out of it.
 pub proof fn no_money_is_made_or_lost(moves: [Move]) {
   claim by_source(none, moves) == by_sink(none, moves)
