@@ -34,8 +34,9 @@ The brief leaves these open, so they were decided here.
   deal that was pushed out and then lost is lost.
 - **Resizing isn't a fate.** A deal that's cut from $100k to $80k and then won sends $80k to Won and
   $20k to Shrank. Growth comes in on a ribbon of its own.
-- A deal that joined the quarter midway has the size and stage that it joined with as its start. It's
-  **new** if the first snapshot didn't have it, and otherwise it was **pulled in**.
+- A deal that joined the quarter midway is **new** if the first snapshot didn't have it, and starts
+  with the size and stage that it was opened with. Otherwise it was **pulled in**, and starts with
+  those of the first snapshot.
 - A **postponement** is any move of the close date to a later week, from the deal's opening to the
   second snapshot. **Won on time** means that it was never postponed.
 - A deal has **moved up a stage** if it ends at a later one than it started at. One that moved back

@@ -1,7 +1,7 @@
 // The proofs that the flow chart's totals agree, with each other and with the snapshots.
 import ./calendar { Span, Week, quarter_of }
 import ./deals { Deal }
-import ./fates { Detail, Fate, Move, compare, follow, is_followed, joins_in, moves_of }
+import ./fates { Detail, Fate, Move, compare, follow, is_followed, moves_of }
 import ./flow { Part, Sink, Source, money, sink_of, source_of }
 
 // A deal arrives at its old size and ends at its new one, and the difference is shown by itself.
@@ -133,7 +133,7 @@ pub proof fn bars_match_the_deals(deals: [Deal], span: Span, source: Source, sin
 
 spec fn coming_from(source: Source, deal: Deal, span: Span) -> Int {
   if not is_followed(deal, span) { return 0 }
-  start = starting_size(deal, span, span.to)
+  start = starting_size(deal, span)
   is_new = deal.at(span.from) is none
   match source {
     :expected => deal.expected_amount(span.from)
@@ -152,18 +152,12 @@ spec fn going_to(sink: Sink, deal: Deal, span: Span) -> Int {
     :open => if last.status is :open and not is_due_later { last.amount } else { 0 }
     :pushed => if last.status is :open and is_due_later { last.amount } else { 0 }
     :lost => if last.status is :lost(_) { last.amount } else { 0 }
-    :shrank => max(starting_size(deal, span, span.to) - last.amount, 0)
+    :shrank => max(starting_size(deal, span) - last.amount, 0)
   }
 }
 
-// The size that the deal joined the span with, or 0 if it hadn't joined by `week`.
-spec fn starting_size(deal: Deal, span: Span, week: Week) -> Int {
-  claim every joined in span.from..=week {
-    if joins_in(deal, span, joined) { result == size_at(deal, joined) }
-  }
-
-  if joins_in(deal, span, week) { return size_at(deal, week) }
-  if week > span.from { starting_size(deal, span, week - 1) } else { 0 }
+spec fn starting_size(deal: Deal, span: Span) -> Int {
+  deal.at(span.from)?.amount else deal.entries[0].amount
 }
 
 spec fn size_at(deal: Deal, week: Week) -> Int { deal.at(week)?.amount else 0 }

@@ -7,7 +7,7 @@ const pushed_ribbon = "Expected → Pushed out: $2,647k in 42 deals"
 test "with nothing clicked, the charts cover all the money" {
   tab = open_tab("/")
   expect tab.texts(css(".breakdown hgroup > *")) == ["All the money", "$7,805k in 121 deals"]
-  expect tab.texts(css(".stages b")) == ["$1,176k", "$740k", "$2,202k", "$3,687k"]
+  expect tab.texts(css(".stages b")) == ["$1,194k", "$740k", "$2,334k", "$3,537k"]
 }
 
 test "clicking a ribbon filters all three charts, and clicking it again undoes that" {

@@ -21,8 +21,7 @@ pub table Detail | fate: Fate | label: Str {
 }
 
 // What happened to one deal, which is named by its position in the list of deals. `stage` and
-// `before` are from the first snapshot of the span in which it counted, and `after` is from the
-// last.
+// `before` are from the first snapshot of the span that has the deal, and `after` is from the last.
 pub data Move {
   deal: Size,
   owner: Owner,
@@ -40,19 +39,6 @@ pub fn Move.fate(self) -> Fate { @detail.fate }
 pub spec fn is_followed(deal: Deal, span: Span) -> Bool {
   deal.was_won(span.from + 1, span.to)
     or any week in span.from..=span.to { deal.expected_at(week) is not none }
-}
-
-// Says whether `week` is the first snapshot of the span in which the deal was expected or newly
-// won.
-pub spec fn joins_in(deal: Deal, span: Span, week: Week) -> Bool {
-  span.from <= week <= span.to
-    and counts_in(deal, span, week)
-    and every earlier in span.from..week { not counts_in(deal, span, earlier) }
-}
-
-spec fn counts_in(deal: Deal, span: Span, week: Week) -> Bool {
-  deal.expected_at(week) is not none
-    or (deal.outcome == :won and span.from < deal.last_entered() <= week)
 }
 
 pub spec fn moves_of(deals: [Deal], span: Span) -> [Move] {
@@ -121,13 +107,12 @@ pub fn follow(deal: Deal, position: Size, span: Span) -> Move? {
     else => true
   }
 
-  // Every deal starts with the size and the stage that it joined with, whichever week that was.
+  // Every deal starts with its size and stage in the earlier snapshot, or else with those that it
+  // was opened with.
   claim if result is some(move) {
-    any week in span.from..=span.to {
-      joins_in(deal, span, week)
-        and deal.at(week) is some(first)
-        and move.before == first.amount
-        and move.stage == first.stage
+    match deal.at(span.from) {
+      some(first) => move.before == first.amount and move.stage == first.stage
+      none => move.before == deal.entries[0].amount and move.stage == deal.entries[0].stage
     }
   }
 
@@ -151,7 +136,7 @@ pub fn follow(deal: Deal, position: Size, span: Span) -> Move? {
   }
 
   joined = try first_counted(deal, span)
-  (first, last) = (try deal.at(joined), try deal.at(span.to))
+  (first, last) = (try deal.at(max(span.from, deal.opened)), try deal.at(span.to))
   origin: Origin = if joined == span.from {
     :expected
   } else if deal.opened > span.from {

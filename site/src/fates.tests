@@ -27,8 +27,12 @@ test "a deal that came and went between the snapshots is followed too" {
 }
 
 test "a deal from a later quarter is pulled in by a new date, or by an early win" {
-  expect story(deal(2, [entry(5, 20), entry(7, 12), entry(8, 12)])) == "pulled_in 7 > stalled 8"
-  expect story(deal(2, [entry(5, 20), entry(7, 20)], outcome: :won)) == "pulled_in 7 > on_time 7"
+  expect story(deal(2, [entry(5, 20), entry(7, 12), entry(8, 12)])) == "pulled_in 5 > stalled 8"
+  expect story(deal(2, [entry(5, 20), entry(7, 20)], outcome: :won)) == "pulled_in 5 > on_time 7"
+}
+
+test "a new deal starts at the size that it was opened with, even if it joins the quarter later" {
+  expect story(deal(3, [entry(5, 20), entry(9, 12)])) == "new 5 > stalled 9"
 }
 
 test "deals that had already closed, or that belong to a later quarter, are left out" {
@@ -55,7 +59,7 @@ test "a deal has only moved up a stage if it ends at a later one than it started
   expect story(deal(2, [contract, demo, contract])) == "expected 5 > stalled 5"
 }
 
-test "a deal that joins twice starts with the size and stage that it first joined with" {
+test "a deal that joins twice still starts with its size and stage in the earlier snapshot" {
   entries = [
     entry(5, 20, stage: :discovery),
     entry(6, 12, stage: :proposal),
@@ -66,9 +70,9 @@ test "a deal that joins twice starts with the size and stage that it first joine
     deal: 3,
     owner: :tom,
     origin: :pulled_in,
-    detail: :stalled,
-    stage: :proposal,
-    before: 6,
+    detail: :advanced,
+    stage: :discovery,
+    before: 5,
     after: 8,
     postponements: 1,
   }

@@ -11,8 +11,8 @@ test "each bar has its total, and the sum under the chart works out" {
   expect tab.texts(css(".details .node")) == [
     "Won on time $767k",
     "Won after a delay $1,068k",
-    "Moved up a stage $326k",
-    "No progress $623k",
+    "Moved up a stage $382k",
+    "No progress $567k",
     "To next quarter $2,669k",
     "Even further out $252k",
     "Lost to a rival $411k",

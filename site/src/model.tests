@@ -58,9 +58,9 @@ pub fn stories_of(deals: [Deal], from: Int, to: Int) -> List<Story> {
 
 fn story_of(deal: Deal, from: Int, to: Int) -> Story? {
   weeks = List.filled_by(to - from + 1, i => from + i)
-  joined =
-    try weeks.first_where(week => is_expected(deal, week) or is_won_between(deal, from, week))
-  (first, last) = (entry_in(deal, joined), entry_in(deal, to))
+  is_followed = is_won_between(deal, from, to) or weeks.any(week => is_expected(deal, week))
+  if not is_followed { return none }
+  (first, last) = (entries_by(deal, from).last() else deal.entries[0], entry_in(deal, to))
 
   var postponements = 0, promised = deal.entries[0].due
   for entry in entries_by(deal, to) {
