@@ -6,6 +6,21 @@ fn first_row(tab: BrowserTab) -> Text {
   tab.texts(css("#deals tbody tr:first-child > *")).join(" | ")
 }
 
+// Reads "$1,240k" as 1240.
+fn read_thousands(size: Str) -> Int {
+  size.replace("$", "").replace(",", "").replace("k", "").to_int() else panic("that's not a size")
+}
+
+// Adds up the last column, through all of the table's pages.
+fn last_column_total(tab: BrowserTab) -> Int {
+  var total = 0
+  loop {
+    total += tab.texts(css("#deals tbody tr > :last-child")).sum(size => read_thousands(size))
+    if tab.is_disabled("Next page") { return total }
+    tab.click("Next page")
+  }
+}
+
 test "the table has the deals that were clicked on, with the largest share first" {
   tab = open_tab("/")
   expect first_row(tab)
@@ -40,10 +55,7 @@ test "the table's pages have each chosen deal once, and add up to what was click
   var accounts = List<Text>(), total = 0
   loop {
     accounts += tab.texts(css("#deals .row-link"))
-    for share in tab.texts(css("#deals tbody b")) {
-      total += share.replace("$", "").replace("k", "").to_int() else panic("that's not a size")
-    }
-
+    total += tab.texts(css("#deals tbody b")).sum(share => read_thousands(share))
     if tab.is_disabled("Next page") { break }
     tab.click("Next page")
   }
@@ -60,4 +72,10 @@ test "a deal that was pulled in shows how it changed between the two snapshots" 
   tab = open_tab(address)
   tab.type("Search these deals", account)
   expect first_row(tab).contains(cells)
+}
+
+test "the list adds up to its heading when only a salesperson has been clicked" {
+  tab = open_tab("/")
+  tab.click("Marcus Bell: $2,221k in 26 deals")
+  expect last_column_total(tab) == 2221
 }
