@@ -79,3 +79,19 @@ test "the list adds up to its heading when only a salesperson has been clicked" 
   tab.click("Marcus Bell: $2,221k in 26 deals")
   expect last_column_total(tab) == 2221
 }
+
+test "the last column adds up to the heading, whichever charts have been clicked" {
+  set_time_limit(5m)
+  tab = open_tab("/")
+  for part in ["", "&sink=pushed", "&source=expected&sink=shrank"] {
+    for owner in ["", "&owner=marcus"] {
+      for stage in ["", "&stage=discovery"] {
+        for delays in ["", "&delays=once"] {
+          tab.visit("/?from=5{part}{owner}{stage}{delays}")
+          heading = ": ${last_column_total(tab).with_commas()}k in "
+          expect tab.has_text(css("#deals hgroup p"), heading)
+        }
+      }
+    }
+  }
+}
