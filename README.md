@@ -41,8 +41,8 @@ The brief leaves these open, so they were decided here.
   second snapshot. **Won on time** means that it was never postponed.
 - A deal has **moved up a stage** if it ends at a later one than it started at. One that moved back
   is under "No progress".
-- In the list of deals, **In selection** is the column that adds up to what was clicked. It's shown
-  once part of the flow chart is chosen. Until then, a deal counts for the larger of its two sizes.
+- In the list of deals, **In selection** is the column that adds up to what was clicked. Until part
+  of the flow chart is chosen, a deal counts for the larger of its two sizes.
 - **The team's figure** is what's been won, plus the expected deals at the team's fixed odds for
   each stage.
 - **History's forecast** replaces those odds with real ones: of the deals that were expected at that

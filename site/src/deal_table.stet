@@ -6,7 +6,6 @@ import ./deal_sheet { DealSheet }
 import ./deals { Deal }
 import ./fates { Move }
 import ./filters { Filter }
-import ./flow { Part }
 import ./words { signed, thousands }
 
 pub view DealTable(deals: List<Deal>, moves: List<Move>, span: Span, filter: Filter) {
@@ -23,7 +22,7 @@ pub view DealTable(deals: List<Deal>, moves: List<Move>, span: Span, filter: Fil
     column("before", "Size before", cell_class: "wide-only"),
     column("change", "Change"),
     column("after", "Size after"),
-    column("share", "In selection", hidden: filter.part == Part {}),
+    column("share", "In selection"),
   ]
   live table = data_table.table(
     rows_of(deals, moves, filter),

@@ -24,7 +24,7 @@ fn last_column_total(tab: BrowserTab) -> Int {
 test "the table has the deals that were clicked on, with the largest share first" {
   tab = open_tab("/")
   expect first_row(tab)
-    == "Cormorant Outfitters | Marcus Bell | Expected | Contract | Lost | 5 | $238k | – | $238k"
+    == "Cormorant Outfitters | Marcus Bell | Expected | Contract | Lost | 5 | $238k | – | $238k | $238k"
   tab.click(css(".node.tone-shrank"))
   expect first_row(tab)
     == "Oakhurst Motors | Marcus Bell | New deals | Discovery | Pushed out | 1 | "
@@ -88,7 +88,13 @@ test "the last column adds up to the heading, whichever charts have been clicked
       for stage in ["", "&stage=discovery"] {
         for delays in ["", "&delays=once"] {
           tab.visit("/?from=5{part}{owner}{stage}{delays}")
-          heading = ": ${last_column_total(tab).with_commas()}k in "
+          is_empty = tab.count(css("#deals .row-link")) == 0
+          heading = if is_empty {
+            ": No deals"
+          } else {
+            ": ${last_column_total(tab).with_commas()}k in "
+          }
+
           expect tab.has_text(css("#deals hgroup p"), heading)
         }
       }

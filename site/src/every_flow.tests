@@ -90,12 +90,6 @@ fn check_small_charts(tab: BrowserTab, stories: [Story], chosen: [Text]) {
   expect tab.texts(css(".charts button")) == bars
 }
 
-// The last column, "In selection", is only there once part of the flow chart has been clicked.
-fn column_count(chosen: [Text]) -> Int {
-  places = model.sources + model.sinks + model.details
-  if chosen.any(label => places.has(label)) { 10 } else { 9 }
-}
-
 fn row_of(story: Story, chosen: [Text]) -> Text {
   change = story.after - story.before
   sign = if change < 0 { "−" } else { "+" }
@@ -111,16 +105,14 @@ fn row_of(story: Story, chosen: [Text]) -> Text {
     in_thousands(story.after),
     in_thousands(story.money(chosen)),
   ]
-  cells[..column_count(chosen)].join(" | ")
+  cells.join(" | ")
 }
 
 // Goes through all of the table's pages.
 fn check_deals(tab: BrowserTab, stories: [Story], chosen: [Text]) {
   var rows = List<Text>()
   loop {
-    for cells in tab.texts(css("#deals tbody tr > *")).chunks(column_count(chosen)) {
-      rows.push(cells.join(" | "))
-    }
+    for cells in tab.texts(css("#deals tbody tr > *")).chunks(10) { rows.push(cells.join(" | ")) }
 
     if tab.count("Next page") == 0 or tab.is_disabled("Next page") { break }
     tab.click("Next page")
