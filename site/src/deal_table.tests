@@ -101,3 +101,10 @@ test "the last column adds up to the heading, whichever charts have been clicked
     }
   }
 }
+
+test "the last column isn't cut off on a small laptop" {
+  tab = open_tab("/?sink=pushed")
+  tab.resize(1160, 800)
+  expect tab.bounding_box(css("#deals table")).width
+    <= tab.bounding_box(css("#deals > header")).width
+}
