@@ -1,11 +1,11 @@
 .row-link { font-weight: 600; text-decoration: underline dotted var(--input); text-underline-offset: 3px; white-space: nowrap }
 .paging { margin-top: 0.75rem }
 
-/* A tablet has no room for where a deal came from or its stage, unless the sizes are cut off. */
-@media (width < 72rem) {
+/* A small screen has no room for where a deal came from or its stage, unless the sizes are cut off. */
+@media (width < 80rem) {
   #deals :global(tr > :is(:nth-child(3), :nth-child(4))) { display: none }
 }
 
-@media (40rem <= width < 60rem) {
+@media (40rem <= width < 64rem) {
   #deals :global(tr > :is(:nth-child(6), :nth-child(7))) { display: none }
 }
