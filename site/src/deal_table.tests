@@ -122,3 +122,9 @@ test "every column that's shown fits in the panel, at every width" {
     expect table_fits(tab)
   }
 }
+
+test "a search finds a deal by its size, as the list writes it" {
+  tab = open_tab("/")
+  tab.type("Search these deals", "$238k")
+  expect tab.texts(css("#deals .row-link")) == ["Cormorant Outfitters"]
+}
