@@ -128,3 +128,12 @@ test "a search finds a deal by its size, as the list writes it" {
   tab.type("Search these deals", "$238k")
   expect tab.texts(css("#deals .row-link")) == ["Cormorant Outfitters"]
 }
+
+test "a search finds a row by everything that it shows" {
+  set_time_limit(5m)
+  tab = open_tab(each("/", "/?sink=shrank", "/?source=grew"))
+  for row in tab.texts(css("#deals tbody tr")) {
+    tab.type("Search these deals", row)
+    expect tab.texts(css("#deals tbody tr")) == [row]
+  }
+}
