@@ -1,9 +1,15 @@
 // The list of the deals behind whatever has been clicked on, with the largest share first.
 import fields
-import ./deals { Deal, Stage }
+import ./deals { Deal, Dollars, Stage }
 import ./fates { Move }
 import ./filters { Filter, chosen_deals, chosen_money }
 import ./flow { sink_of, source_of }
+import ./words { signed, thousands }
+
+// A row's amounts as the list writes them, so that a search can find what's on the screen.
+pub data Written { before: Text, change: Text, after: Text, share: Text }
+
+pub Written is fields.Fields
 
 // `share` is how much of the deal's money is in what was clicked.
 pub data Row {
@@ -19,11 +25,12 @@ pub data Row {
   change: Int,
   after: Int,
   share: Int,
+  written: Written,
 }
 
 pub Row is fields.Fields
 
-fn row_of(deal: Deal, move: Move, share: Int) -> Row {
+fn row_of(deal: Deal, move: Move, share: Dollars) -> Row {
   Row {
     deal: move.deal,
     account: deal.account,
@@ -37,6 +44,16 @@ fn row_of(deal: Deal, move: Move, share: Int) -> Row {
     change: move.after - move.before,
     after: move.after,
     share,
+    written: write_amounts(move, share),
+  }
+}
+
+fn write_amounts(move: Move, share: Dollars) -> Written {
+  Written {
+    before: thousands(move.before),
+    change: signed(move.after - move.before),
+    after: thousands(move.after),
+    share: thousands(share),
   }
 }
 
@@ -60,6 +77,12 @@ pub fn rows_of(deals: [Deal], moves: [Move], filter: Filter) -> List<Row> {
   claim every i in 1..result.size { result[i - 1].share >= result[i].share }
 
   rows = moves.map(move => row_of(deals[move.deal], move, filter.share(move)))
+  prove rows.count(row => row.share > 0) == chosen_deals(filter, moves)
+  prove every position: Size {
+    rows.count(row => row.deal == position and row.share > 0)
+      == moves.count(move => move.deal == position and filter.share(move) > 0)
+  }
+
   rows.filter(row => row.share > 0).sorted_by(row => -row.share)
 }
 

@@ -6,7 +6,6 @@ import ./deal_sheet { DealSheet }
 import ./deals { Deal }
 import ./fates { Move }
 import ./filters { Filter }
-import ./words { signed, thousands }
 
 pub view DealTable(deals: List<Deal>, moves: List<Move>, span: Span, filter: Filter) {
   var query = Query { page_size: 10 }
@@ -19,10 +18,10 @@ pub view DealTable(deals: List<Deal>, moves: List<Move>, span: Span, filter: Fil
     column("stage", "Stage at the start", cell_class: "wide-only"),
     column("fate", "By {day_name(span.to)}", cell_class: "card-top"),
     column("postponements", "Postponed"),
-    column("before", "Size before", cell_class: "wide-only"),
-    column("change", "Change"),
-    column("after", "Size after"),
-    column("share", "In selection"),
+    column("before", "Size before", cell_class: "wide-only", also_shows: ["written.before"]),
+    column("change", "Change", also_shows: ["written.change"]),
+    column("after", "Size after", also_shows: ["written.after"]),
+    column("share", "In selection", also_shows: ["written.share"]),
   ]
   live table = data_table.table(
     rows_of(deals, moves, filter),
@@ -58,10 +57,10 @@ pub view DealTable(deals: List<Deal>, moves: List<Move>, span: Span, filter: Fil
           </button>
           "stage" => "{row.stage.label}"
           "fate" => <span class="keyed tone-{row.tone}">{row.fate}</span>
-          "before" => "{thousands(row.before)}"
-          "change" => "{signed(row.change)}"
-          "after" => "{thousands(row.after)}"
-          "share" => <b>{thousands(row.share)}</b>
+          "before" => "{row.written.before}"
+          "change" => "{row.written.change}"
+          "after" => "{row.written.after}"
+          "share" => <b>{row.written.share}</b>
           else => "{@table.cell_text(row, field)}"
         }
       }
