@@ -75,6 +75,12 @@ test "the page fits a phone and a tablet" {
   }
 }
 
+test "Tab can reach everything that has a tooltip" {
+  tab = open_tab("/")
+  expect tab.count(css("[data-tip]")) > 0
+  expect tab.texts(css("[data-tip]:not(button:not([tabindex]), [tabindex='0'])")) == []
+}
+
 test "no run of clicks and keys breaks the page" {
   set_time_limit(5m)
   tab = open_tab(each("/", "/?quarter=q1&from=13", "/?from=1&source=grew&detail=rival&sink=won"))
