@@ -44,7 +44,7 @@ pub view Summary(then: Forecast, now: Forecast, target: Int) {
 }
 
 view Figure(label: Str, amount: Int, children: view(), ...div) {
-  <div ...>
+  <div tabindex="0" ...>
     <dt class="keyed">{label}</dt>
     <dd class="figure">{roughly(amount)}</dd>
     <dd>children()</dd>
