@@ -42,3 +42,12 @@ test "a promise for the quarter's last day is inside it, and a later one isn't s
   tab.click("Tamarack Energy")
   expect tab.texts(css(".promises p")) == ["Jul 31", "Sep 4", "Dec 25"]
 }
+
+test "going back to an earlier quarter doesn't leave an empty history open" {
+  tab = open_tab("/?quarter=q1")
+  tab.click(css("nav a", text: "Deals"))
+  tab.click("Q4 2026")
+  tab.click("Saltmarsh Press")
+  tab.back()
+  expect tab.texts(css(".story")) == []
+}
