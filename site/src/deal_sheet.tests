@@ -51,3 +51,21 @@ test "going back to an earlier quarter doesn't leave an empty history open" {
   tab.back()
   expect tab.texts(css(".story")) == []
 }
+
+// A jump within the page gives Back somewhere to go without a reload.
+test "a deal's history closes whenever Back changes the list behind it" {
+  tab = open_tab("/")
+  tab.click(css("nav a", text: "Deals"))
+  (control, key) = each(
+    (css(".sinks .tone-won"), "enter"),
+    (css("[aria-label^='Hana Sato:']"), "enter"),
+    (role(:button, "Q3 2026"), "enter"),
+    (css("[aria-label='Earlier snapshot']"), "left"),
+    (css("[aria-label='Later snapshot']"), "left"),
+  )
+  tab.press_in(control, key)
+  tab.click(css("#deals tr:first-child .row-link"))
+  expect tab.count(role(:dialog)) == 1
+  tab.back()
+  expect tab.address() == "/" and tab.count(role(:dialog)) == 0
+}
