@@ -31,10 +31,12 @@ pub view DealTable(deals: List<Deal>, moves: List<Move>, span: Span, filter: Fil
     on.query: @query = value,
   )
 
-  task return_to_first_page {
+  // Back and Forward can change the list even while a deal's history is open over it.
+  task start_over {
     restart on span, filter
 
     @query.page = 1
+    @opened = none
   }
 
   <section class="panel" id="deals">
