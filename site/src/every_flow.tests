@@ -62,7 +62,7 @@ fn check_lit_ribbons(tab: BrowserTab, stories: [Story], chosen: [Text]) {
 fn check_findings(tab: BrowserTab, stories: [Story]) {
   kinds: List<(Text, List<Text>, Text)> = [
     ("Pushed out", model.owners, "pushed out was _’s"),
-    ("Lost", model.stages, "lost had been at _"),
+    ("Lost", model.stages, "lost was at _ at the start"),
     ("Still expected", ["3 times or more"], "still expected has been postponed _"),
   ]
   var cards = List<Text>()

@@ -30,7 +30,7 @@ pub view FindingCards(moves: List<Move>, filter: Filter, on.filter: Filter) {
 fn sentence(finding: Finding) -> Text {
   whose = match finding.group {
     :owner(owner) => "was {owner.label}’s"
-    :stage(stage) => "had been at {stage.label}"
+    :stage(stage) => "was at {stage.label} at the start"
     :delays(delays) => "has been {delays.phrase.lower_ascii()}"
   }
 

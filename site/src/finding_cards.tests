@@ -6,7 +6,7 @@ test "each finding gives its share, and shows its deals in place of any others" 
   tab = open_tab("/?stage=demo")
   expect tab.texts(css(".findings button")) == [
     "39% of the $2,921k pushed out was Marcus Bell’s. Show these deals",
-    "58% of the $1,738k lost had been at Contract. Show these deals",
+    "58% of the $1,738k lost was at Contract at the start. Show these deals",
     "18% of the $949k still expected has been postponed 3 times or more. Show these deals",
   ]
   tab.click(css(".findings .tone-pushed"))
