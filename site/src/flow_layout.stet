@@ -32,6 +32,10 @@ pub fn lay_out(moves: [Move]) -> Layout {
     ribbon.amount == money(ribbon.part, moves)
   }
 
+  // No ribbon that has money is left out, however thin.
+  claim joins_all(result.sources, result.sinks, result.into_sinks, moves)
+  claim joins_all(result.sinks, result.details, result.into_details, moves)
+
   scale = money_height / F64(max(Part {}.total(moves), 1))
   sources = stack(Source.all.map(source => Part { source }), moves, scale)
   sinks = stack(Sink.all.map(sink => Part { sink }), moves, scale)
@@ -40,6 +44,16 @@ pub fn lay_out(moves: [Move]) -> Layout {
   into_sinks = connect(sources, sinks, moves, scale)
   into_details = connect(sinks, details, moves, scale)
   Layout { sources, sinks, details, into_sinks, into_details }
+}
+
+spec fn joins_all(lefts: [Bar], rights: [Bar], ribbons: [Ribbon], moves: [Move]) -> Bool {
+  every start in lefts {
+    every end in rights {
+      if start.part.overlap(end.part) is some(part) and money(part, moves) != 0 {
+        any ribbon in ribbons { ribbon.part == part }
+      }
+    }
+  }
 }
 
 fn stack(parts: [Part], moves: [Move], scale: F64) -> List<Bar> {
@@ -56,11 +70,18 @@ fn stack(parts: [Part], moves: [Move], scale: F64) -> List<Bar> {
 }
 
 fn connect(lefts: [Bar], rights: [Bar], moves: [Move], scale: F64) -> List<Ribbon> {
+  claim joins_all(lefts, rights, result, moves)
+
   var ribbons = List<Ribbon>()
   var right_edges = rights.map(bar => bar.top)
-  for start in lefts {
+  for done, start in lefts {
+    invariant joins_all(lefts[..done], rights, ribbons, moves)
+
     var left = start.top
     for i, end in rights {
+      invariant joins_all(lefts[..done], rights, ribbons, moves)
+      invariant joins_all(lefts[done..done + 1], rights[..i], ribbons, moves)
+
       part = start.part.overlap(end.part) else continue
       amount = part.total(moves)
       if amount == 0 { continue }
