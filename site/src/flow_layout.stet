@@ -75,6 +75,7 @@ fn connect(lefts: [Bar], rights: [Bar], moves: [Move], scale: F64) -> List<Ribbo
   var ribbons = List<Ribbon>()
   var right_edges = rights.map(bar => bar.top)
   for done, start in lefts {
+    // Each bar that's done has all of its ribbons.
     invariant joins_all(lefts[..done], rights, ribbons, moves)
 
     var left = start.top
