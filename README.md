@@ -11,6 +11,23 @@ It's written in Stet, whose pages are experimental, and it has only been tried i
     stet prove          # proves the claims
     stet release        # writes the site to site/dist
 
+## Questions for the owner
+
+1. **Should a lost deal be shown if it was never due this quarter?** It isn't, since the chart is of
+   expected money, but the brief says "every deal". On the opening screen, Lost is $1,738k, and leaves
+   out 14 such deals, worth $898k. They could come in from a bar of their own.
+2. **Should two snapshots from different quarters be comparable?** They aren't, so no chart shows what
+   happened in a quarter's first week, such as the $382k won by January 2. It does count toward the
+   quarter's total. The last Friday of the quarter before could be offered as a start.
+3. **Should "on time" go by the date that was first promised?** It goes by postponements. Of the 119
+   deals won "after a delay" since January 2, 16 closed by their first date. A deal that ran past its
+   date without being postponed would be "on time", though no invented deal does that.
+4. **Should history forecast at all when it has next to none?** A stage with no history counts for
+   nothing. That's part of why Q1's track record shows history 50% low in the first week of Q2 2025.
+   Such a trial could be marked or left out.
+5. **Should a deal's history give years?** It doesn't. Amberley Media, as of June 26, 2026, reads
+   "May 16 Opened … due Jul 11", and both of those are in 2025.
+
 ## Using it
 
 - **Pick a quarter and two Fridays** at the top. Drag a thumb to watch the money move.
@@ -20,6 +37,8 @@ It's written in Stet, whose pages are experimental, and it has only been tried i
 - **Click a deal** to see its history, and every date that it was promised for.
 - **Scroll down to the forecast** for the team's figure against history's, how each did in earlier
   quarters, and the arithmetic. It always covers the whole team, whatever has been clicked.
+
+On a narrow screen, the list of deals has fewer columns, and the flow chart has no third one.
 
 The dates and the selection are in the address, so a link shows someone else the same thing.
 
@@ -63,11 +82,12 @@ Each proof stops at the values that a view is given, and none says what's drawn.
   fate and final size are those of the second snapshot. Its salesperson, postponements, starting size
   and stage, where it came from and its place in the third column are proved too (`fates.stet`).
 - **Changes in size are shown separately.** A deal enters at its old size and reaches its fate at
-  its new one. The difference is under Grew or Shrank, and none is under another fate
-  (`balance.stet`).
+  its new one. The difference is under Grew or Shrank, and none is under another fate. It equals
+  the sum of a followed deal's weekly changes, even if the deal joined midway (`balance.stet`).
 - **The totals agree.** What goes into the chart comes out, the ribbons' money adds up to their
   bars', and the third column adds up to each fate. Every bar of the first two columns matches a
-  total that's worked out straight from the deals' snapshots (`balance.stet`, `flow_layout.stet`).
+  total that's worked out straight from the deals' snapshots, and the layout leaves out no ribbon
+  that has money (`balance.stet`, `flow_layout.stet`).
 - **The small charts add up to what was clicked,** in money and in deals, leaving aside any click in
   that chart itself. Each bar has just its own deals, and its colored pieces add up to it
   (`filters.stet`, `subtotals.stet`).
@@ -76,7 +96,8 @@ Each proof stops at the values that a view is given, and none says what's drawn.
 - **No finding is dropped,** however small. Each has the right amounts, and names no salesperson or
   stage while another had more (`findings.stet`).
 - **A deal's history stops at the second snapshot.** It has as many postponements as the deal's row,
-  says Won or Lost just when the deal was, and leaves out no promised date (`diary.stet`).
+  has a line for a win or a loss just when there was one, and leaves out no promised date
+  (`diary.stet`).
 - **Both forecasts are worked out as described above.** Each stage's expected money is taken at the
   team's odds or at its close rate, and rounded down to a dollar. The close rates and the allowance
   count the right deals, and no past win is in both. Neither forecast is less than what's been won,
@@ -89,11 +110,12 @@ Each proof stops at the values that a view is given, and none says what's drawn.
 ## What's only tested
 
 - That each view is given the right quarter, dates, target and selection, and shows what it's given.
-  That includes the table's pages and its search, which can hide rows of the proved list.
-- The numbers that were chosen for the team's odds and the targets, the labels, the wording and
-  other lines of a deal's history, and how money and dates are written.
-- That every ribbon with money is drawn, that the ribbons cover their bars, and where everything else
-  is placed.
+  That includes the table's pages and its search, which can hide rows of the proved list. Views are
+  only tried on the invented deals, so one that hid amounts smaller than any of theirs would pass.
+- The numbers that were chosen for the team's odds and the targets, the labels, the findings'
+  sentences, the wording and other lines of a deal's history, and how money and dates are written.
+- That the layout's ribbons are drawn and cover their bars, and where everything else is placed.
+- That Tab reaches every tooltip, and that a deal's history closes when Back changes the list.
 
 `model.tests` is a plain second version of the rules, which calls none of the page's code. In each of
 the four quarters, `every_flow.tests` and `every_forecast.tests` compare the page with it: every
