@@ -11,23 +11,6 @@ It's written in Stet, whose pages are experimental, and it has only been tried i
     stet prove          # proves the claims
     stet release        # writes the site to site/dist
 
-## Questions for the owner
-
-1. **Should a lost deal be shown if it was never due this quarter?** It isn't, since the chart is of
-   expected money, but the brief says "every deal". On the opening screen, Lost is $1,738k, and leaves
-   out 14 such deals, worth $898k. They could come in from a bar of their own.
-2. **Should two snapshots from different quarters be comparable?** They aren't, so no chart shows what
-   happened in a quarter's first week, such as the $382k won by January 2. It does count toward the
-   quarter's total. The last Friday of the quarter before could be offered as a start.
-3. **Should "on time" go by the date that was first promised?** It goes by postponements. Of the 119
-   deals won "after a delay" since January 2, 16 closed by their first date. A deal that ran past its
-   date without being postponed would be "on time", though no invented deal does that.
-4. **Should history forecast at all when it has next to none?** A stage with no history counts for
-   nothing. That's part of why Q1's track record shows history 50% low in the first week of Q2 2025.
-   Such a trial could be marked or left out.
-5. **Should a deal's history give years?** It doesn't. Amberley Media, as of June 26, 2026, reads
-   "May 16 Opened … due Jul 11", and both of those are in 2025.
-
 ## Using it
 
 - **Pick a quarter and two Fridays** at the top. Drag a thumb to watch the money move.
@@ -44,20 +27,27 @@ The dates and the selection are in the address, so a link shows someone else the
 
 ## What its words mean
 
-The brief leaves these open, so they were decided here.
-
-- **Expected** money is the full size of the open deals that are due by the quarter's end. Both
-  snapshots are from one quarter of 2026, and the newest is December 11.
+- A **quarter** ends on its 13th Friday. Both snapshots are from one quarter of 2026, and the newest
+  is December 11.
+- A quarter's **week 0** is the last Friday of the quarter before, and is `from=0` in the address.
+  Nothing has been won yet, since a deal that's won that day belongs to the quarter before. All else
+  goes by the chosen quarter: what's expected, the target, "pushed out" and "Quarter ends".
+- **Expected** money is the full size of the open deals that are due by the chosen quarter's end.
 - A deal is **followed** if any snapshot from the first to the second expected it, or if it was won
   between them. Its **fate** is what the second shows: won, lost, pushed out or still expected. So a
   deal that was pushed out and then lost is lost.
+- A deal that was lost after the first snapshot and by the second, but isn't followed, is **not in
+  this chart**. A line under the chart gives the number of those, if there are any, and their final
+  size. Clicks don't change it, and it's in no other total.
 - **Resizing isn't a fate.** A deal that's cut from $100k to $80k and then won sends $80k to Won and
   $20k to Shrank. Growth comes in on a ribbon of its own.
 - A deal that joined the quarter midway is **new** if the first snapshot didn't have it, and starts
   with the size and stage that it was opened with. Otherwise it was **pulled in**, and starts with
   those of the first snapshot.
 - A **postponement** is any move of the close date to a later week, from the deal's opening to the
-  second snapshot. **Won on time** means that it was never postponed.
+  second snapshot.
+- **Won on time** means won on or before the close date that the deal was opened with. Any other win
+  is **after a delay**, whether or not the deal was postponed.
 - A deal has **moved up a stage** if it ends at a later one than it started at. One that moved back
   is under "No progress".
 - In the list of deals, **In selection** is the column that adds up to what was clicked. Until part
@@ -68,6 +58,11 @@ The brief leaves these open, so they were decided here.
   stage in the same week of earlier quarters, the share that was won by that quarter's end. A stage
   with no history counts for nothing. It adds the average that those quarters later won from deals
   that weren't yet expected, since it ran low without them. The team's figure has no such allowance.
+- A **forecast in week 0** learns from week 0 of every earlier quarter, including the one that ends
+  that day. Q1 2025's week 0 is before the records, so it has no deals, and all of that quarter's
+  wins are latecomers.
+- The track record marks a quarter **little history** if its forecast had fewer than two earlier
+  quarters to learn from.
 
 ## What's proved
 
