@@ -1,6 +1,13 @@
-import test_tabs { css, open_tab, role }
+import test_tabs { BrowserTab, css, open_tab, role }
 
 with test_tabs
+
+fn open_history(address: Str, account: Str) -> BrowserTab {
+  tab = open_tab(address)
+  tab.type("Search these deals", account)
+  tab.click(account)
+  tab
+}
 
 test "a deal opens its history, and Escape goes back to its row" {
   tab = open_tab("/")
@@ -68,4 +75,16 @@ test "a deal's history closes whenever Back changes the list behind it" {
   expect tab.count(role(:dialog)) == 1
   tab.back()
   expect tab.address() == "/" and tab.count(role(:dialog)) == 0
+}
+
+test "a date in an earlier year has its year" {
+  tab = open_history("/?quarter=q2", "Amberley Media")
+  [opening, ..] = tab.texts(css(".diary li")) else panic("the history is empty")
+  expect opening.starts_with("May 16, 2025 Opened") and opening.ends_with("due Jul 11, 2025")
+}
+
+test "a date in a later year has its year" {
+  tab = open_history("/", "Calloway Mills")
+  expect tab.texts(css(".diary li:last-child")) == ["Dec 4 Postponed from Dec 18 to Apr 9, 2027"]
+  expect tab.texts(css(".promises .tone-pushed")) == ["Apr 9, 2027"]
 }
