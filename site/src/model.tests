@@ -192,16 +192,26 @@ pub fn in_brief(amount: Int) -> Text {
   "${(F64((amount + 5000) / 10_000) / 100.0).to_fixed(2)}M"
 }
 
-// Names a Friday of 2026. The first is January 2.
-pub fn day_of(week: Int) -> Text {
-  var day = 2 + 7 * (week - 52)
+// A Friday's name and year. The first is January 3, 2025, and none gets as far as a leap day.
+fn friday_of(week: Int) -> (Text, Int) {
+  days = 2 + 7 * week
+  year = 2025 + days / 365
+  var day = days % 365 + 1
   for (month, length) in [
     ("Jan", 31), ("Feb", 28), ("Mar", 31), ("Apr", 30), ("May", 31), ("Jun", 30),
     ("Jul", 31), ("Aug", 31), ("Sep", 30), ("Oct", 31), ("Nov", 30),
   ] {
-    if day <= length { return "{month} {day}" }
+    if day <= length { return ("{month} {day}", year) }
     day -= length
   }
 
-  "Dec {day}"
+  ("Dec {day}", year)
+}
+
+pub fn day_of(week: Int) -> Text { friday_of(week).0 }
+
+// A date as a deal's history should give it, in any quarter of 2026.
+pub fn date_of(week: Int) -> Text {
+  (day, year) = friday_of(week)
+  if year == 2026 { day } else { "{day}, {year}" }
 }
