@@ -17,7 +17,8 @@ It's written in Stet, whose pages are experimental, and it has only been tried i
 - **Click a ribbon or a label** in the flow chart to filter the charts of salespeople, stages and
   postponements, and the list of deals. Click a bar in those charts to narrow it further. A second
   click undoes either.
-- **Click a deal** to see its history, and every date that it was promised for.
+- **Click a deal** to see its history, and every date that it was promised for. A date there has its
+  year unless that's the chosen quarter's.
 - **Scroll down to the forecast** for the team's figure against history's, how each did in earlier
   quarters, and the arithmetic. It always covers the whole team, whatever has been clicked.
 

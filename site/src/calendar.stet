@@ -52,14 +52,28 @@ pub fn Span.starting(self, week: Week) -> Span { Span { from: week, to: max(@to,
 
 pub fn Span.ending(self, week: Week) -> Span { Span { from: min(@from, week), to: week } }
 
-pub fn quarter_name(quarter: Quarter) -> Text { "Q{quarter % 4 + 1} {first_year + quarter / 4}" }
+fn year_of(quarter: Quarter) -> Int { first_year + quarter / 4 }
+
+pub fn quarter_name(quarter: Quarter) -> Text { "Q{quarter % 4 + 1} {year_of(quarter)}" }
+
+fn friday_of(week: Week) -> time.Date {
+  first_friday.plus_days(week * 7) else panic("the week is beyond the calendar")
+}
 
 // Names the Friday that ends a week, as in "Oct 30".
 pub fn day_name(week: Week) -> Text {
-  friday = first_friday.plus_days(week * 7) else panic("the week is beyond the calendar")
+  friday = friday_of(week)
   "{time.month_names[friday.month - 1].first_bytes(3)} {friday.day}"
+}
+
+// Adds the year unless it's that of the chosen quarter, as in "May 16, 2025".
+pub fn date_name(week: Week, chosen: Quarter) -> Text {
+  year = friday_of(week).year
+  if year == year_of(chosen) { day_name(week) } else { "{day_name(week)}, {year}" }
 }
 
 expect quarter_name(3) == "Q4 2025" and quarter_name(4) == "Q1 2026"
 expect day_name(first_week(7)) == "Oct 2" and day_name(last_week(7)) == "Dec 25"
 expect quarter_of(12) == 0 and quarter_of(13) == 1
+expect date_name(51, 4) == "Dec 26, 2025" and date_name(52, 4) == "Jan 2"
+expect date_name(103, 4) == "Dec 25" and date_name(104, 7) == "Jan 1, 2027"

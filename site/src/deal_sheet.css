@@ -1,11 +1,11 @@
 header { display: flex; align-items: start; justify-content: space-between; gap: 1rem }
 h3 { margin: 1.5rem 0 0.5rem; font-size: 0.9rem }
 
-.promises { position: relative; margin-right: 3.25rem; padding-top: 1.4rem; font-size: 0.75rem }
+.promises { position: relative; margin-right: 5rem; padding-top: 1.4rem; font-size: 0.75rem }
 .promises p { position: relative; display: flex; align-items: center; gap: 0.4rem; white-space: nowrap }
 .promises p span { flex: none; height: 0.55rem; border-radius: 1rem; background: var(--tone) }
 .quarter-end { position: absolute; top: 1.1rem; bottom: 0; border-left: 1px dashed var(--input) }
 .quarter-end span { position: absolute; bottom: 100%; translate: -50%; white-space: nowrap }
 
-.diary { margin: 0; padding: 0; font-size: 0.85rem }
-.diary li { display: grid; grid-template-columns: 3.75rem 1fr; margin: 0; padding: 0.35rem 0; border-top: 1px solid var(--border) }
+.diary { display: grid; grid-template-columns: max-content 1fr; column-gap: 1rem; margin: 0; padding: 0; font-size: 0.85rem }
+.diary li { display: grid; grid-column: span 2; grid-template-columns: subgrid; margin: 0; padding: 0.35rem 0; border-top: 1px solid var(--border) }

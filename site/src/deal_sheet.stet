@@ -1,28 +1,29 @@
 // One deal's history, as far as the later snapshot.
 import icons { Icon }
 import widgets/dialog
-import ./calendar { Week, day_name, last_week, quarter_of }
+import ./calendar { Quarter, Week, date_name, last_week }
 import ./deals { Deal }
 import ./diary { events_until, promises_until }
 
-pub view DealSheet(deal: Deal, week: Week, on.close) {
+pub view DealSheet(deal: Deal, week: Week, quarter: Quarter, on.close) {
   <dialog.Sheet side={:right} aria-label={deal.account} on.close={on.close()}>
     <div class="story">
       <header>
         <hgroup>
-          <h2>{deal.account}</h2><p>"{deal.owner.label}’s deal, as of {day_name(week)}"</p>
+          <h2>{deal.account}</h2>
+          <p>"{deal.owner.label}’s deal, as of {date_name(week, quarter)}"</p>
         </hgroup>
         <button class="icon ghost" aria-label="Close" on.click={on.close()}>
           <Icon name={icons.x}/>
         </button>
       </header>
       <h3>"When it was promised for"</h3>
-      <Promises deal={deal} week={week}/>
+      <Promises deal={deal} week={week} quarter={quarter}/>
       <h3>"What happened"</h3>
       <ol class="diary">
-        for i, entry in events_until(deal, week) key i {
+        for i, entry in events_until(deal, week, quarter) key i {
           <li>
-            <span class="muted">"{day_name(entry.week)} "</span>
+            <span class="muted">"{date_name(entry.week, quarter)} "</span>
             <span class="keyed tone-{entry.kind.name}">{entry.text}</span>
           </li>
         }
@@ -32,9 +33,9 @@ pub view DealSheet(deal: Deal, week: Week, on.close) {
 }
 
 // Each bar runs from the day that a close date was given to that date.
-view Promises(deal: Deal, week: Week) {
+view Promises(deal: Deal, week: Week, quarter: Quarter) {
   promises = promises_until(deal, week)
-  quarter_end = last_week(quarter_of(week))
+  quarter_end = last_week(quarter)
   length = max(promises.map(promise => promise.due).max() else 0, quarter_end) - deal.opened
 
   <div class="promises">
@@ -47,7 +48,7 @@ view Promises(deal: Deal, week: Week) {
           style.margin-left="{scaled(promise.made - deal.opened, length)}%"
           style.width="{scaled(promise.due - promise.made, length)}%"
         ></span>
-        {day_name(promise.due)}
+        {date_name(promise.due, quarter)}
       </p>
     }
   </div>

@@ -15,11 +15,11 @@ test "a deal opens its history, and Escape goes back to its row" {
   expect tab.texts(css(".diary li")) == [
     "Oct 16 Opened at Proposal for $229k, due Nov 13",
     "Nov 6 Reached Contract",
-    "Nov 13 Postponed from Nov 13 to Jan 22",
+    "Nov 13 Postponed from Nov 13 to Jan 22, 2027",
   ]
 
   // The second promise was made 4 weeks into the 14 that are drawn.
-  expect tab.texts(css(".promises p")) == ["Nov 13", "Jan 22"]
+  expect tab.texts(css(".promises p")) == ["Nov 13", "Jan 22, 2027"]
   expect tab.attribute(css(".promises .tone-pushed span"), "style")
     == "margin-left: 28.6%; width: 71.4%;"
   tab.press("escape")
@@ -40,7 +40,7 @@ test "a promise for the quarter's last day is inside it, and a later one isn't s
   tab.type("Search these deals", "tamarack energy")
   tab.click("Tamarack Energy")
   expect tab.texts(css(".promises .tone-open")) == ["Jul 31", "Sep 4", "Dec 25"]
-  expect tab.texts(css(".promises .tone-pushed")) == ["Mar 12"]
+  expect tab.texts(css(".promises .tone-pushed")) == ["Mar 12, 2027"]
 
   // It was opened on June 12, so the quarter ends 28 weeks into the 39 that are drawn.
   expect tab.attribute(css(".quarter-end"), "style") == "left: 71.8%;"

@@ -1,5 +1,5 @@
 // One deal's story, told from the differences between its weekly entries.
-import ./calendar { Week, day_name }
+import ./calendar { Quarter, Week, date_name }
 import ./deals { Deal, Entry, Outcome }
 import ./words { thousands }
 
@@ -11,7 +11,7 @@ pub data Promise { key made: Week, due: Week }
 
 spec fn times(kind: Kind, events: [Event]) -> Int { events.count(event => event.kind == kind) }
 
-pub fn events_until(deal: Deal, until: Week) -> List<Event> {
+pub fn events_until(deal: Deal, until: Week, quarter: Quarter) -> List<Event> {
   // It tells of nothing later, and agrees with the deal's row on its outcome and postponements.
   spec status = deal.at(until)?.status
   claim every event in result { deal.opened <= event.week <= until }
@@ -33,9 +33,9 @@ pub fn events_until(deal: Deal, until: Week) -> List<Event> {
     if week > until { break }
 
     var news: List<(Kind, Text)> = if age == 0 {
-      [(:plain, opening(entry))]
+      [(:plain, opening(entry, quarter))]
     } else {
-      changes(deal.entries[age - 1], entry)
+      changes(deal.entries[age - 1], entry, quarter)
     }
 
     if age == deal.entries.size - 1 and deal.outcome is some(outcome) { news.push(ending(outcome)) }
@@ -68,13 +68,14 @@ pub fn promises_until(deal: Deal, until: Week) -> List<Promise> {
   promises
 }
 
-fn opening(entry: Entry) -> Text {
-  "Opened at {entry.stage.label} for {thousands(entry.amount)}, due {day_name(entry.due)}"
+fn opening(entry: Entry, quarter: Quarter) -> Text {
+  due = date_name(entry.due, quarter)
+  "Opened at {entry.stage.label} for {thousands(entry.amount)}, due {due}"
 }
 
-fn changes(was: Entry, now: Entry) -> List<(Kind, Text)> {
+fn changes(was: Entry, now: Entry, quarter: Quarter) -> List<(Kind, Text)> {
   sizes = "from {thousands(was.amount)} to {thousands(now.amount)}"
-  dates = "from {day_name(was.due)} to {day_name(now.due)}"
+  dates = "from {date_name(was.due, quarter)} to {date_name(now.due, quarter)}"
   var found = List<(Kind, Text)>()
   if now.stage != was.stage { found.push((:plain, "Reached {now.stage.label}")) }
   if now.amount > was.amount { found.push((:grew, "Grew {sizes}")) }

@@ -7,7 +7,7 @@ test "a diary has each change, and stops at the week that it's asked for" {
     [entry(5000, 4), entry(6000, 3, stage: :contract), entry(4000, 5, stage: :contract)],
     outcome: :won,
   )
-  expect events_until(busy, 2).map(event => "{event.week}: {event.text}") == [
+  expect events_until(busy, 2, 0).map(event => "{event.week}: {event.text}") == [
     "0: Opened at Demo for $5k, due Jan 31",
     "1: Reached Contract",
     "1: Grew from $5k to $6k",
@@ -16,7 +16,7 @@ test "a diary has each change, and stops at the week that it's asked for" {
     "2: Postponed from Jan 24 to Feb 7",
     "2: Won",
   ]
-  expect events_until(busy, 1).size == 4
+  expect events_until(busy, 1, 0).size == 4
   expect promises_until(busy, 1) == [Promise { made: 0, due: 4 }, Promise { made: 1, due: 3 }]
 }
 
@@ -27,5 +27,5 @@ test "a lost deal's diary ends with the reason" {
     (:no_decision, "Lost when the buyer went quiet"),
   )
   lost = deal(3, [entry(5000, 9), entry(5000, 9)], outcome: :lost(reason))
-  expect events_until(lost, 50).last() == Event { week: 4, kind: :lost, text }
+  expect events_until(lost, 50, 3).last() == Event { week: 4, kind: :lost, text }
 }

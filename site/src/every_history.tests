@@ -7,7 +7,7 @@ import ./model { date_of, week_of }
 with test_tabs
 
 // The first has the oldest deals, and the second has those that are due furthest ahead.
-const selections: List<Text> = ["delays=often", "detail=further"]
+const selections: List<Text> = ["delays=often", "sink=pushed"]
 
 fn check_dates(tab: BrowserTab, deal: Deal, until: Int) {
   first = deal.entries[0]
