@@ -3,7 +3,7 @@ h3 { margin: 1.5rem 0 0.5rem; font-size: 0.9rem }
 
 .promises { position: relative; margin-right: 5rem; padding-top: 1.4rem; font-size: 0.75rem }
 .promises p { position: relative; display: flex; align-items: center; gap: 0.4rem; white-space: nowrap }
-.promises p span { flex: none; height: 0.55rem; border-radius: 1rem; background: var(--tone) }
+.bar { flex: none; height: 0.55rem; border-radius: 1rem; background: var(--tone) }
 .quarter-end { position: absolute; top: 1.1rem; bottom: 0; border-left: 1px dashed var(--input) }
 .quarter-end span { position: absolute; bottom: 100%; translate: -50%; white-space: nowrap }
 

@@ -45,10 +45,11 @@ view Promises(deal: Deal, week: Week, quarter: Quarter) {
     for promise in promises {
       <p class={if promise.due > quarter_end { "tone-pushed" } else { "tone-open" }}>
         <span
+          class="bar"
           style.margin-left="{scaled(promise.made - deal.opened, length)}%"
           style.width="{scaled(promise.due - promise.made, length)}%"
         ></span>
-        {date_name(promise.due, quarter)}
+        <span class="date">{date_name(promise.due, quarter)}</span>
       </p>
     }
   </div>

@@ -20,7 +20,7 @@ test "a deal opens its history, and Escape goes back to its row" {
 
   // The second promise was made 4 weeks into the 14 that are drawn.
   expect tab.texts(css(".promises p")) == ["Nov 13", "Jan 22, 2027"]
-  expect tab.attribute(css(".promises .tone-pushed span"), "style")
+  expect tab.attribute(css(".promises .tone-pushed .bar"), "style")
     == "margin-left: 28.6%; width: 71.4%;"
   tab.press("escape")
   expect tab.count(role(:dialog)) == 0 and tab.is_focused("Saltmarsh Press")
@@ -87,4 +87,13 @@ test "a date in a later year has its year" {
   tab = open_history("/", "Calloway Mills")
   expect tab.texts(css(".diary li:last-child")) == ["Dec 4 Postponed from Dec 18 to Apr 9, 2027"]
   expect tab.texts(css(".promises .tone-pushed")) == ["Apr 9, 2027"]
+}
+
+test "the quarter's end doesn't strike through a date" {
+  tab = open_history("/", "Calloway Mills")
+  tab.resize(each(1280, 390), 800)
+  line = tab.bounding_box(css(".quarter-end"))
+  for date in ["Nov 13", "Dec 18"] {
+    expect not tab.bounding_box(css(".promises .date", text: date)).overlaps(line)
+  }
 }
