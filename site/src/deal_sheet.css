@@ -1,9 +1,14 @@
 header { display: flex; align-items: start; justify-content: space-between; gap: 1rem }
 h3 { margin: 1.5rem 0 0.5rem; font-size: 0.9rem }
 
-.promises { position: relative; margin-right: 5rem; padding-top: 1.4rem; font-size: 0.75rem }
-.promises p { position: relative; display: flex; align-items: center; gap: 0.4rem; white-space: nowrap }
+.promises { position: relative; margin-right: 5.25rem; padding-top: 1.4rem; font-size: 0.75rem }
+.promises p { position: relative; display: flex; align-items: center; height: 1.2rem }
 .bar { flex: none; height: 0.55rem; border-radius: 1rem; background: var(--tone) }
+
+/* The dates are in the margin, where the quarter's end can't be. A leader joins each to its bar. */
+.date { position: absolute; left: calc(100% + 0.5rem); white-space: nowrap }
+.promises p::after { content: ""; flex: 1; border-top: 1px solid var(--border) }
+
 .quarter-end { position: absolute; top: 1.1rem; bottom: 0; border-left: 1px dashed var(--input) }
 .quarter-end span { position: absolute; bottom: 100%; translate: -50%; white-space: nowrap }
 
