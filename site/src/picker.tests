@@ -1,4 +1,5 @@
 import test_tabs { BrowserTab, css, open_tab }
+import ./model { day_of, week_of }
 
 with test_tabs
 
@@ -13,4 +14,30 @@ fn check_names(tab: BrowserTab, from: Str, to: Str) {
 
 test "the thumbs tell a screen reader their dates" {
   check_names(open_tab("/"), "Oct 30", "Dec 11")
+}
+
+// A thumb's value is read out too, so it should be the week's number, as the page gives that.
+fn check_thumbs(tab: BrowserTab, quarter: Int, from: Int, to: Int) {
+  check_names(tab, day_of(week_of(quarter, from)), day_of(week_of(quarter, to)))
+  expect tab.value(earlier_thumb()) == "{from}" and tab.value(later_thumb()) == "{to}"
+}
+
+test "each thumb has its own date at every stop, however it got there" {
+  set_time_limit(5m)
+  quarter = each(1, 2, 3, 4)
+  last = if quarter == 4 { 11 } else { 13 }
+  tab = open_tab("/?from=1&to=1")
+  tab.click("Q{quarter} 2026")
+  check_thumbs(tab, quarter, 1, 1)
+  for number in 2..=last {
+    tab.press_in(later_thumb(), "right")
+    check_thumbs(tab, quarter, number - 1, number)
+    tab.press_in(earlier_thumb(), "right")
+    check_thumbs(tab, quarter, number, number)
+    expect tab.is_focused(earlier_thumb())
+  }
+
+  tab.type("From", day_of(week_of(quarter, 3)))
+  tab.type("To", day_of(week_of(quarter, 7)))
+  check_thumbs(tab, quarter, 3, 7)
 }
