@@ -18,9 +18,9 @@ test "the page opens on the last six weeks" {
 
 test "the slider and the lists follow each other, and a reload keeps the choice" {
   tab = open_tab("/")
-  tab.type("Earlier snapshot", "91")
+  tab.type("Earlier snapshot, Oct 30", "1")
   tab.type("To", "Oct 9")
-  expect tab.value("From") == "91" and tab.value("Later snapshot") == "92"
+  expect tab.value("From") == "91" and tab.value("Later snapshot, Oct 9") == "2"
   tab.reload()
   expect tab.is_visible("The team’s figure rose $323k in 1 week")
 }
@@ -40,7 +40,8 @@ test "another quarter opens on the same weeks, as far as it has them" {
   expect tab.texts(css(".summary .tone-won dd")) == ["$3.62M", "95% of the $3.80M target"]
   tab.click("Q4 2026")
   expect tab.texts(css(".timeline .chosen")) == ["Nov 13", "Dec 11"]
-  expect tab.value("Earlier snapshot") == "97" and tab.value("Later snapshot") == "101"
+  expect tab.value("Earlier snapshot, Nov 13") == "7"
+    and tab.value("Later snapshot, Dec 11") == "11"
 }
 
 test "a link with impossible weeks shows the nearest real ones" {

@@ -67,8 +67,8 @@ test "a deal's history closes whenever Back changes the list behind it" {
     (css(".sinks .tone-won"), "enter"),
     (css("[aria-label^='Hana Sato:']"), "enter"),
     (role(:button, "Q3 2026"), "enter"),
-    (css("[aria-label='Earlier snapshot']"), "left"),
-    (css("[aria-label='Later snapshot']"), "left"),
+    (css("[aria-label^='Earlier snapshot']"), "left"),
+    (css("[aria-label^='Later snapshot']"), "left"),
   )
   tab.press_in(control, key)
   tab.click(css("#deals tr:first-child .row-link"))

@@ -1,6 +1,6 @@
 // The controls that choose two snapshots.
 import widgets/range_slider { Range }
-import ./calendar { Span, Week, day_name, first_week }
+import ./calendar { Span, Week, day_name, first_week, week_number }
 import ./company { newest_week }
 
 pub view SnapshotPicker(span: Span, on.pick: Span) {
@@ -8,12 +8,12 @@ pub view SnapshotPicker(span: Span, on.pick: Span) {
   live last = newest_week(span.quarter())
 
   // The slider has to be tied to a var, which follows the span when something else changes that.
-  var thumbs = Range { low: span.from, high: span.to }
+  var thumbs = thumbs_of(span)
 
   task follow_span {
     restart on span
 
-    @thumbs = Range { low: span.from, high: span.to }
+    @thumbs = thumbs_of(span)
   }
 
   <div class="picker">
@@ -27,12 +27,12 @@ pub view SnapshotPicker(span: Span, on.pick: Span) {
     <div class="timeline">
       <range_slider.Slider
         aria-label="Snapshots"
-        low_label="Earlier snapshot"
-        high_label="Later snapshot"
-        min={@first}
-        max={@last}
+        low_label="Earlier snapshot, {day_name(span.from)}"
+        high_label="Later snapshot, {day_name(span.to)}"
+        min={1}
+        max={week_number(@last)}
         value={edit @thumbs}
-        on.input={on.pick(Span { from: @thumbs.low, to: @thumbs.high })}
+        on.input={on.pick(Span { from: @first + @thumbs.low - 1, to: @first + @thumbs.high - 1 })}
       />
       <ol aria-hidden="true">
         for week in @first..=@last {
@@ -48,6 +48,11 @@ pub view SnapshotPicker(span: Span, on.pick: Span) {
       on.pick={on.pick(span.ending(value))}
     />
   </div>
+}
+
+// A screen reader says a thumb's value after its date, so that's the week's number in its quarter.
+fn thumbs_of(span: Span) -> Range {
+  Range { low: week_number(span.from), high: week_number(span.to) }
 }
 
 view WeekSelect(label: Str, week: Week, first: Week, last: Week, on.pick: Week) {

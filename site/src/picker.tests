@@ -3,9 +3,9 @@ import ./model { day_of, week_of }
 
 with test_tabs
 
-pub fn earlier_thumb() -> Text { css("input[aria-label^='Earlier snapshot']") }
+fn earlier_thumb() -> Text { css("input[aria-label^='Earlier snapshot']") }
 
-pub fn later_thumb() -> Text { css("input[aria-label^='Later snapshot']") }
+fn later_thumb() -> Text { css("input[aria-label^='Later snapshot']") }
 
 fn check_names(tab: BrowserTab, from: Str, to: Str) {
   expect tab.attribute(earlier_thumb(), "aria-label") == "Earlier snapshot, {from}"
