@@ -1,7 +1,7 @@
 import widgets/floating { Placement }
 import widgets/tooltips
 import ./breakdown { Breakdown }
-import ./calendar { Span, first_week, quarter_name, week_number }
+import ./calendar { Span, first_week, quarter_name, snapshot_of }
 import ./company { Period, invent_deals, newest_week }
 import ./deal_table { DealTable }
 import ./deals { Owner, Stage }
@@ -36,13 +36,15 @@ view Page(
   live part = Part { source: @source, sink: @sink, detail: @detail }
   live filter = Filter { part: @part, owner: @owner, stage: @stage, delays: @delays }
   live start = first_week(@quarter.quarter)
-  live forecasts =
-    List.filled_by(newest_week(@quarter.quarter) - @start + 1, i => forecast(@deals, @start + i))
+  live forecasts = List.filled_by(
+    newest_week(@quarter.quarter) - @start + 1,
+    i => forecast(@deals, snapshot_of(@quarter.quarter, @start + i)),
+  )
   live then = @forecasts[@span.from - @start]
   live now = @forecasts[@span.to - @start]
 
   fn pick(picked: Span) {
-    (@from, @to) = (week_number(picked.from), week_number(picked.to))
+    (@from, @to) = (picked.earlier().number, picked.later().number)
   }
 
   fn apply(chosen: Filter) {
@@ -77,7 +79,7 @@ view Page(
     <DealTable deals={@deals} moves={@moves} span={@span} filter={@filter}/>
     <div class="pair">
       <ForecastChart forecasts={@forecasts} span={@span} target={@quarter.target}/>
-      <TrackRecord deals={@deals} week={@span.from}/>
+      <TrackRecord deals={@deals} now={@span.earlier()}/>
     </div>
     <Workings then={@then} now={@now}/>
     <footer>"The company, its people and its deals are all invented."</footer>

@@ -95,10 +95,12 @@ pub proof fn chart_matches_snapshots(deals: [Deal], span: Span) {
 }
 
 spec fn matches_snapshots(moves: [Move], deals: [Deal], span: Span) -> Bool {
-  money(Part { source: :expected }, moves) == deals.sum(deal => deal.expected_amount(span.from))
-    and money(Part { sink: :open }, moves) == deals.sum(deal => deal.expected_amount(span.to))
+  money(Part { source: :expected }, moves)
+      == deals.sum(deal => deal.expected_amount(span.earlier()))
+    and money(Part { sink: :open }, moves) == deals.sum(deal => deal.expected_amount(span.later()))
     and money(Part { sink: :won }, moves)
-      == deals.sum(deal => deal.won_amount(span.to)) - deals.sum(deal => deal.won_amount(span.from))
+      == deals.sum(deal => deal.won_amount(span.later()))
+        - deals.sum(deal => deal.won_amount(span.earlier()))
 }
 
 proof fn moves_match_snapshots(deals: [Deal], span: Span) {
@@ -112,12 +114,14 @@ proof fn moves_match_snapshots(deals: [Deal], span: Span) {
 }
 
 proof fn move_matches_snapshots(deal: Deal, position: Size, span: Span) {
-  spec won = deal.won_amount(span.to) - deal.won_amount(span.from)
+  spec won = deal.won_amount(span.later()) - deal.won_amount(span.earlier())
   claim match follow(deal, position, span) {
-    some(move) => Part { source: :expected }.share(move) == deal.expected_amount(span.from)
-      and Part { sink: :open }.share(move) == deal.expected_amount(span.to)
+    some(move) => Part { source: :expected }.share(move) == deal.expected_amount(span.earlier())
+      and Part { sink: :open }.share(move) == deal.expected_amount(span.later())
       and Part { sink: :won }.share(move) == won
-    none => deal.expected_amount(span.from) == 0 and deal.expected_amount(span.to) == 0 and won == 0
+    none => deal.expected_amount(span.earlier()) == 0
+      and deal.expected_amount(span.later()) == 0
+      and won == 0
   }
 }
 
@@ -136,9 +140,9 @@ spec fn coming_from(source: Source, deal: Deal, span: Span) -> Int {
   start = starting_size(deal, span)
   is_new = deal.at(span.from) is none
   match source {
-    :expected => deal.expected_amount(span.from)
+    :expected => deal.expected_amount(span.earlier())
     :new => if is_new { start } else { 0 }
-    :pulled_in => if not is_new and deal.expected_at(span.from) is none { start } else { 0 }
+    :pulled_in => if not is_new and deal.expected_at(span.earlier()) is none { start } else { 0 }
     :grew => max(size_at(deal, span.to) - start, 0)
   }
 }
@@ -146,7 +150,7 @@ spec fn coming_from(source: Source, deal: Deal, span: Span) -> Int {
 spec fn going_to(sink: Sink, deal: Deal, span: Span) -> Int {
   if not is_followed(deal, span) { return 0 }
   last = deal.at(span.to) else return 0
-  is_due_later = quarter_of(last.due) > span.quarter()
+  is_due_later = quarter_of(last.due) > span.quarter
   match sink {
     :won => if last.status is :won(_) { last.amount } else { 0 }
     :open => if last.status is :open and not is_due_later { last.amount } else { 0 }

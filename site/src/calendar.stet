@@ -17,40 +17,56 @@ pub fn quarter_of(week: Week) -> Quarter {
 }
 
 pub fn first_week(quarter: Quarter) -> Week {
-  claim quarter_of(result) == quarter and week_number(result) == 1
+  claim quarter_of(result) == quarter and result % 13 == 0
 
   quarter * weeks_in_quarter
 }
 
 pub fn last_week(quarter: Quarter) -> Week {
-  claim quarter_of(result) == quarter and week_number(result) == 13
+  claim quarter_of(result) == quarter and result % 13 == 12
 
   first_week(quarter) + weeks_in_quarter - 1
 }
 
-// A week's place in its quarter, from 1 to 13.
-pub fn week_number(week: Week) -> Int {
-  claim week == 13 * quarter_of(week) + result - 1
+// A week's place in its quarter.
+pub type WeekNumber = Int where 1 <= it <= weeks_in_quarter
 
-  week % weeks_in_quarter + 1
+// One Friday's records, as one quarter sees them.
+pub data Snapshot { quarter: Quarter, number: WeekNumber }
+
+pub fn Snapshot.week(self) -> Int {
+  claim result == 13 * @quarter + @number - 1
+
+  first_week(@quarter) + @number - 1
 }
 
-// The week that's as far into `quarter` as `week` is into its own.
-pub fn same_week_in(quarter: Quarter, week: Week) -> Week {
-  claim quarter_of(result) == quarter and week_number(result) == week_number(week)
+pub fn snapshot_of(quarter: Quarter, week: Week) -> Snapshot {
+  claim result.quarter == quarter and result.week() == week
 
-  first_week(quarter) + week % weeks_in_quarter
+  Snapshot { quarter, number: week - first_week(quarter) + 1 }
 }
 
-// The two snapshots that are compared. They're in order, and in the same quarter.
-pub data Span { from: Week, to: Week } where from <= to and quarter_of(from) == quarter_of(to)
+pub fn end_of(quarter: Quarter) -> Snapshot { snapshot_of(quarter, last_week(quarter)) }
 
-pub fn Span.quarter(self) -> Quarter { quarter_of(@to) }
+// The snapshot that's as far into `quarter` as `now` is into its own.
+pub fn same_week_in(quarter: Quarter, now: Snapshot) -> Snapshot {
+  claim result.quarter == quarter and result.week() == now.week() - 13 * (now.quarter - quarter)
+
+  Snapshot { quarter, number: now.number }
+}
+
+// The weeks of the two snapshots that are compared. They're in order, and both are the quarter's.
+pub data Span { quarter: Quarter, from: Week, to: Week }
+  where first_week(quarter) <= from <= to <= last_week(quarter)
+
+pub fn Span.earlier(self) -> Snapshot { snapshot_of(@quarter, @from) }
+
+pub fn Span.later(self) -> Snapshot { snapshot_of(@quarter, @to) }
 
 // Moving one end past the other takes that end along.
-pub fn Span.starting(self, week: Week) -> Span { Span { from: week, to: max(@to, week) } }
+pub fn Span.starting(self, week: Week) -> Span { Span { ..self, from: week, to: max(@to, week) } }
 
-pub fn Span.ending(self, week: Week) -> Span { Span { from: min(@from, week), to: week } }
+pub fn Span.ending(self, week: Week) -> Span { Span { ..self, from: min(@from, week), to: week } }
 
 fn year_of(quarter: Quarter) -> Int { first_year + quarter / 4 }
 
@@ -65,6 +81,8 @@ pub fn day_name(week: Week) -> Text {
   friday = friday_of(week)
   "{time.month_names[friday.month - 1].first_bytes(3)} {friday.day}"
 }
+
+pub fn Snapshot.day_name(self) -> Text { day_name(@week()) }
 
 // Adds the year unless it's that of the chosen quarter, as in "May 16, 2025".
 pub fn date_name(week: Week, chosen: Quarter) -> Text {

@@ -1,6 +1,6 @@
 // Invents two years of a company's deals. The seed is fixed, so everyone sees the same ones.
 import random { Rng }
-import ./calendar { Quarter, Span, Week, first_week, last_week, week_number }
+import ./calendar { Quarter, Span, Week, first_week, last_week, snapshot_of }
 import ./deals { Deal, Dollars, Entry, LossReason, Outcome, Owner, Stage }
 
 // The newest snapshot is that of December 11, 2026.
@@ -19,20 +19,24 @@ pub fn newest_week(quarter: Quarter) -> Week { min(last_week(quarter), latest_we
 // Finds the snapshots that are nearest to two week numbers, which may come from any link. Without
 // them, it's the quarter's newest snapshot and the one from six weeks before.
 pub fn Period.span(self, from: Int?, to: Int?) -> Span {
-  claim result.quarter() == @quarter and result.to <= latest_week
+  claim result.quarter == @quarter and result.to <= latest_week
 
   // Two snapshots that exist, and are in order, are the ones that are shown.
   claim if from is some(first)
       and to is some(second)
       and 1 <= first <= second <= 13
       and first_week(@quarter) + second - 1 <= latest_week {
-    week_number(result.from) == first and week_number(result.to) == second
+    result.earlier().number == first and result.later().number == second
   }
 
-  newest = week_number(newest_week(@quarter))
+  newest = snapshot_of(@quarter, newest_week(@quarter)).number
   later = (to else newest).clamp(1, newest)
   earlier = (from else (later - 6)).clamp(1, later)
-  Span { from: first_week(@quarter) + earlier - 1, to: first_week(@quarter) + later - 1 }
+  Span {
+    quarter: @quarter,
+    from: first_week(@quarter) + earlier - 1,
+    to: first_week(@quarter) + later - 1,
+  }
 }
 
 const seed = 3

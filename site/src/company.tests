@@ -1,4 +1,4 @@
-import ./calendar { Span, last_week }
+import ./calendar { Span, end_of }
 import ./deals { expected_total, won_total }
 import ./fates { compare }
 import ./flow { Sink, Source }
@@ -18,12 +18,13 @@ test "every size is a whole number of thousands" {
 
 test "a finished quarter expects nothing more" {
   deals = invent_deals()
-  for quarter in 0..7 { expect expected_total(deals, last_week(quarter)) == 0 }
+  for quarter in 0..7 { expect expected_total(deals, end_of(quarter)) == 0 }
 }
 
 test "the quarter looked safe six weeks ago, though not to history, and now it doesn't" {
   deals = invent_deals()
-  (then, now) = (forecast(deals, latest_week - 6), forecast(deals, latest_week))
+  span = Span { quarter: Period.q4.quarter, from: latest_week - 6, to: latest_week }
+  (then, now) = (forecast(deals, span.earlier()), forecast(deals, span.later()))
   expect then.by_history() < Period.q4.target < then.by_team()
   expect now.by_team() < Period.q4.target
 }
@@ -31,13 +32,16 @@ test "the quarter looked safe six weeks ago, though not to history, and now it d
 test "every pair of snapshots that can be picked agrees with the forecasts beside it" {
   set_time_limit(120s)
   deals = invent_deals()
-  for to in first_week(Period.q1.quarter)..=latest_week {
-    now = forecast(deals, to)
-    for from in to - week_number(to) + 1..=to {
-      moves = compare(deals, Span { from, to })
-      expect Source.expected.total(moves) == expected_total(deals, from)
-      expect Sink.open.total(moves) == now.stages.sum(row => row.open)
-      expect Sink.won.total(moves) == now.won - won_total(deals, from)
+  for quarter in Period.all.map(period => period.quarter) {
+    for to in first_week(quarter)..=newest_week(quarter) {
+      now = forecast(deals, snapshot_of(quarter, to))
+      for from in first_week(quarter)..=to {
+        span = Span { quarter, from, to }
+        moves = compare(deals, span)
+        expect Source.expected.total(moves) == expected_total(deals, span.earlier())
+        expect Sink.open.total(moves) == now.stages.sum(row => row.open)
+        expect Sink.won.total(moves) == now.won - won_total(deals, span.earlier())
+      }
     }
   }
 }

@@ -10,7 +10,7 @@ test "a deal is listed for even a dollar of what was clicked, and not for nothin
     deal(2, [entry(50, 9), entry(49, 9)]),
     deal(2, [entry(30, 9), entry(10, 9)], owner: :tom),
   ]
-  moves = compare(deals, Span { from: 2, to: 3 })
+  moves = compare(deals, Span { quarter: 0, from: 2, to: 3 })
   (filter, expected) = each(
     (Filter {}, "2: $50, 3: $30, 0: $1"),
     (Filter { part: Part { sink: :shrank } }, "3: $20, 2: $1"),

@@ -70,6 +70,11 @@ pub view DealTable(deals: List<Deal>, moves: List<Move>, span: Span, filter: Fil
     <data_table.Footer table={@table} class="paging"/>
   </section>
   if @opened is some(position) {
-    <DealSheet deal={deals[position]} week={span.to} quarter={span.quarter()} on.close={@opened = none}/>
+    <DealSheet
+      deal={deals[position]}
+      week={span.to}
+      quarter={span.quarter}
+      on.close={@opened = none}
+    />
   }
 }

@@ -1,5 +1,5 @@
 // A deal, and what each weekly snapshot says about it.
-import ./calendar { Week, first_week, quarter_of }
+import ./calendar { Snapshot, Week, first_week, quarter_of }
 
 pub type Dollars = Size
 
@@ -80,36 +80,32 @@ pub fn Deal.at(self, week: Week) -> Standing? {
 }
 
 // Returns the deal's standing if it was expected that week: open, and due by the quarter's end.
-pub fn Deal.expected_at(self, week: Week) -> Standing? {
-  claim result is none or result == @at(week)
+pub fn Deal.expected_at(self, now: Snapshot) -> Standing? {
+  claim result is none or result == @at(now.week())
   claim (result is not none)
-    == (@at(week) is some(shown)
+    == (@at(now.week()) is some(shown)
       and shown.status is :open
-      and quarter_of(shown.due) <= quarter_of(week))
+      and quarter_of(shown.due) <= now.quarter)
 
-  standing = try @at(week)
-  if standing.status is :open and quarter_of(standing.due) <= quarter_of(week) {
-    standing
-  } else {
-    none
-  }
+  standing = try @at(now.week())
+  if standing.status is :open and quarter_of(standing.due) <= now.quarter { standing } else { none }
 }
 
-pub fn Deal.expected_amount(self, week: Week) -> Dollars {
-  claim result == if @expected_at(week) is some(standing) { standing.amount } else { 0 }
+pub fn Deal.expected_amount(self, now: Snapshot) -> Dollars {
+  claim result == if @expected_at(now) is some(standing) { standing.amount } else { 0 }
 
-  @expected_at(week)?.amount else 0
+  @expected_at(now)?.amount else 0
 }
 
-pub fn Deal.expected_in_stage(self, stage: Stage, week: Week) -> Dollars {
-  claim result == if @at(week)?.stage == stage { @expected_amount(week) } else { 0 }
+pub fn Deal.expected_in_stage(self, stage: Stage, now: Snapshot) -> Dollars {
+  claim result == if @at(now.week())?.stage == stage { @expected_amount(now) } else { 0 }
 
-  if @expected_at(week) is some(standing) and standing.stage == stage { standing.amount } else { 0 }
+  if @expected_at(now) is some(standing) and standing.stage == stage { standing.amount } else { 0 }
 }
 
 // The money that one snapshot expects its quarter still to bring in.
-pub fn expected_total(deals: [Deal], week: Week) -> Int {
-  deals.sum(deal => deal.expected_amount(week))
+pub fn expected_total(deals: [Deal], now: Snapshot) -> Int {
+  deals.sum(deal => deal.expected_amount(now))
 }
 
 // Says whether the deal was won in a week from `since` to `week`, including both.
@@ -119,15 +115,15 @@ pub fn Deal.was_won(self, since: Int, week: Week) -> Bool {
   @at(week) is some(standing) and standing.status is :won(won_in) and won_in >= since
 }
 
-// What the deal had brought in for the quarter that `week` is in, by that week.
-pub fn Deal.won_amount(self, week: Week) -> Dollars {
-  spec is_banked = @outcome == :won and first_week(quarter_of(week)) <= @last_entered() <= week
+// What the deal had brought in for the snapshot's quarter, by that week.
+pub fn Deal.won_amount(self, now: Snapshot) -> Dollars {
+  spec is_banked = @outcome == :won and first_week(now.quarter) <= @last_entered() <= now.week()
   claim result == if is_banked { @entries[@entries.size - 1].amount } else { 0 }
 
-  if @was_won(first_week(quarter_of(week)), week) { @at(week)?.amount else 0 } else { 0 }
+  if @was_won(first_week(now.quarter), now.week()) { @at(now.week())?.amount else 0 } else { 0 }
 }
 
-pub fn won_total(deals: [Deal], week: Week) -> Int { deals.sum(deal => deal.won_amount(week)) }
+pub fn won_total(deals: [Deal], now: Snapshot) -> Int { deals.sum(deal => deal.won_amount(now)) }
 
 // Counts the times that the close date had been moved later by `week`, in the deal's whole life.
 pub fn Deal.postponements(self, week: Week) -> Int {

@@ -24,7 +24,7 @@ test "expected money is what's open and due by the quarter's last week, or overd
     deal(14, [entry(50_000, 20)], outcome: :lost(:price)),
     deal(16, [entry(600_000, 20)]),
   ]
-  expect expected_total(deals, 15) == 301
+  expect expected_total(deals, Snapshot { quarter: 1, number: 3 }) == 301
 }
 
 test "only a later close date is a postponement, and only once it has happened" {

@@ -1,5 +1,5 @@
 // Follows each deal from one snapshot to another, and gives it exactly one fate.
-import ./calendar { Span, Week, quarter_of }
+import ./calendar { Span, Week, quarter_of, snapshot_of }
 import ./deals { Deal, Dollars, Owner, Stage, Standing }
 
 // How a deal came to be part of the quarter.
@@ -37,8 +37,9 @@ pub fn Move.fate(self) -> Fate { @detail.fate }
 
 // A deal is followed if any snapshot of the span expected it, or if it was won along the way.
 pub spec fn is_followed(deal: Deal, span: Span) -> Bool {
-  deal.was_won(span.from + 1, span.to)
-    or any week in span.from..=span.to { deal.expected_at(week) is not none }
+  deal.was_won(span.from + 1, span.to) or any week in span.from..=span.to {
+    deal.expected_at(snapshot_of(span.quarter, week)) is not none
+  }
 }
 
 pub spec fn moves_of(deals: [Deal], span: Span) -> [Move] {
@@ -84,14 +85,14 @@ pub fn follow(deal: Deal, position: Size, span: Span) -> Move? {
       and match move.fate() {
         :won => deal.was_won(span.from + 1, span.to)
         :lost => last.status is :lost(_)
-        :open => last.status is :open and quarter_of(last.due) <= span.quarter()
-        :pushed => last.status is :open and quarter_of(last.due) > span.quarter()
+        :open => last.status is :open and quarter_of(last.due) <= span.quarter
+        :pushed => last.status is :open and quarter_of(last.due) > span.quarter
       }
   }
 
   // A deal that the earlier snapshot expected starts at the size that it had there.
   claim if result is some(move) {
-    match deal.expected_at(span.from) {
+    match deal.expected_at(span.earlier()) {
       some(first) => move.origin == :expected and move.before == first.amount
       none => move.origin != :expected
     }
@@ -103,7 +104,7 @@ pub fn follow(deal: Deal, position: Size, span: Span) -> Move? {
     some(:new) => deal.at(span.from) is none
     some(:pulled_in) => deal.at(span.from) is some(first)
       and first.status is :open
-      and quarter_of(first.due) > span.quarter()
+      and quarter_of(first.due) > span.quarter
     else => true
   }
 
@@ -127,8 +128,8 @@ pub fn follow(deal: Deal, position: Size, span: Span) -> Move? {
       :late => last.status is :won(_) and move.postponements > 0
       :advanced => move.fate() == :open and Int(last.stage) > Int(move.stage)
       :stalled => move.fate() == :open and Int(last.stage) <= Int(move.stage)
-      :next_quarter => last.status is :open and quarter_of(last.due) == span.quarter() + 1
-      :further => last.status is :open and quarter_of(last.due) >= span.quarter() + 2
+      :next_quarter => last.status is :open and quarter_of(last.due) == span.quarter + 1
+      :further => last.status is :open and quarter_of(last.due) >= span.quarter + 2
       :rival => last.status == :lost(:rival)
       :price => last.status == :lost(:price)
       :no_decision => last.status == :lost(:no_decision)
@@ -160,14 +161,17 @@ pub fn follow(deal: Deal, position: Size, span: Span) -> Move? {
 
 fn first_counted(deal: Deal, span: Span) -> Week? {
   for week in span.from..=span.to {
-    if deal.expected_at(week) is not none or deal.was_won(span.from + 1, week) { return week }
+    if deal.expected_at(snapshot_of(span.quarter, week)) is not none
+        or deal.was_won(span.from + 1, week) {
+      return week
+    }
   }
 
   none
 }
 
 fn detail_of(first: Standing, last: Standing, span: Span, postponements: Int) -> Detail {
-  quarters_late = quarter_of(last.due) - span.quarter()
+  quarters_late = quarter_of(last.due) - span.quarter
   match last.status {
     :won(_) => if postponements == 0 { :on_time } else { :late }
     :lost(:rival) => :rival

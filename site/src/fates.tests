@@ -1,6 +1,6 @@
 import ./examples { deal, entry }
 
-const span = Span { from: 2, to: 4 }
+const span = Span { quarter: 0, from: 2, to: 4 }
 
 fn story(followed: Deal) -> Text {
   move = follow(followed, 0, span) else return "left out"
@@ -42,7 +42,8 @@ test "deals that had already closed, or that belong to a later quarter, are left
 }
 
 test "a snapshot that's compared with itself leaves every deal where it was" {
-  moves = compare([deal(0, [entry(1, 40)]), deal(0, [entry(5, 9)])], Span { from: 3, to: 3 })
+  moves =
+    compare([deal(0, [entry(1, 40)]), deal(0, [entry(5, 9)])], Span { quarter: 0, from: 3, to: 3 })
   expect moves.map(move => (move.deal, move.fate(), move.before, move.after)) == [(1, :open, 5, 5)]
 }
 
@@ -66,7 +67,7 @@ test "a deal that joins twice still starts with its size and stage in the earlie
     entry(7, 20),
     entry(8, 12),
   ]
-  expect follow(deal(2, entries, owner: :tom), 3, Span { from: 2, to: 5 }) == Move {
+  expect follow(deal(2, entries, owner: :tom), 3, Span { quarter: 0, from: 2, to: 5 }) == Move {
     deal: 3,
     owner: :tom,
     origin: :pulled_in,

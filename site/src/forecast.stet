@@ -1,6 +1,6 @@
 // Two forecasts of a quarter. Both add what's been won to a share of what's still expected, but one
 // takes that share from the team's odds, and the other from history.
-import ./calendar { Week, quarter_of }
+import ./calendar { Snapshot }
 import ./close_rates { CloseRate, at_odds, close_rate, record_of }
 import ./deals { Deal, Stage, won_total }
 import ./hindsight { known_by, sums_ignore_the_future }
@@ -22,19 +22,23 @@ pub fn StageForecast.by_history(self) -> Int {
 }
 
 // `past_latecomers` is what unexpected deals went on to bring in, over all the earlier quarters.
-pub data Forecast { key week: Week, won: Int, stages: List<StageForecast>, past_latecomers: Int }
-  where past_latecomers >= 0
+pub data Forecast {
+  key snapshot: Snapshot,
+  won: Int,
+  stages: List<StageForecast>,
+  past_latecomers: Int,
+} where past_latecomers >= 0
 
 // History allows for as much from latecomers as the average quarter has had.
 pub fn Forecast.latecomers(self) -> Int {
-  spec quarters = quarter_of(@week)
+  spec quarters = @snapshot.quarter
   claim if quarters > 0 {
     result * quarters <= @past_latecomers < (result + 1) * quarters
   }
 
   claim 0 <= result <= @past_latecomers
 
-  @past_latecomers / max(quarter_of(@week), 1)
+  @past_latecomers / max(@snapshot.quarter, 1)
 }
 
 pub fn Forecast.by_team(self) -> Int {
@@ -56,48 +60,46 @@ pub fn Forecast.by_history(self) -> Int {
   @won + @stages.sum(row => row.by_history()) + @latecomers()
 }
 
-pub fn forecast(deals: [Deal], week: Week) -> Forecast {
-  claim result.week == week
+pub fn forecast(deals: [Deal], now: Snapshot) -> Forecast {
+  claim result.snapshot == now
 
   // Each expected dollar is given the odds of just one stage.
-  claim result.stages.sum(row => row.open) == deals.sum(deal => deal.expected_amount(week))
+  claim result.stages.sum(row => row.open) == deals.sum(deal => deal.expected_amount(now))
 
   // Every figure can be worked out from records that have had all of the later weeks erased.
-  spec known = known_by(deals, week)
-  claim result.won == known.sum(deal => deal.won_amount(week))
-  claim result.past_latecomers == known.sum(deal => latecomer_money(deal, week))
+  spec known = known_by(deals, now.week())
+  claim result.won == known.sum(deal => deal.won_amount(now))
+  claim result.past_latecomers == known.sum(deal => latecomer_money(deal, now))
   claim result.stages.map(row => row.stage) == Stage.all
-  claim every row in result.stages { comes_from(row, known, week) }
+  claim every row in result.stages { comes_from(row, known, now) }
 
-  proof sums_ignore_the_future(deals, :discovery, week)
-  proof stages_divide_what_is_expected(deals, week)
+  proof sums_ignore_the_future(deals, :discovery, now)
+  proof stages_divide_what_is_expected(deals, now)
   Forecast {
-    week,
-    won: won_total(deals, week),
-    stages: Stage.all.map(stage => forecast_stage(deals, stage, week)),
-    past_latecomers: deals.sum(deal => latecomer_money(deal, week)),
+    snapshot: now,
+    won: won_total(deals, now),
+    stages: Stage.all.map(stage => forecast_stage(deals, stage, now)),
+    past_latecomers: deals.sum(deal => latecomer_money(deal, now)),
   }
 }
 
-spec fn comes_from(row: StageForecast, deals: [Deal], week: Week) -> Bool {
-  row.open == deals.sum(deal => deal.expected_in_stage(row.stage, week))
-    and row.rate.seen == deals.sum(deal => record_of(deal, row.stage, week).seen)
-    and row.rate.won == deals.sum(deal => record_of(deal, row.stage, week).won)
+spec fn comes_from(row: StageForecast, deals: [Deal], now: Snapshot) -> Bool {
+  row.open == deals.sum(deal => deal.expected_in_stage(row.stage, now))
+    and row.rate.seen == deals.sum(deal => record_of(deal, row.stage, now).seen)
+    and row.rate.won == deals.sum(deal => record_of(deal, row.stage, now).won)
 }
 
-fn forecast_stage(deals: [Deal], stage: Stage, week: Week) -> StageForecast {
-  claim result.stage == stage and comes_from(result, known_by(deals, week), week)
+fn forecast_stage(deals: [Deal], stage: Stage, now: Snapshot) -> StageForecast {
+  claim result.stage == stage and comes_from(result, known_by(deals, now.week()), now)
 
-  proof sums_ignore_the_future(deals, stage, week)
-  open = deals.sum(deal => deal.expected_in_stage(stage, week))
-  StageForecast { stage, open, rate: close_rate(deals, stage, week) }
+  proof sums_ignore_the_future(deals, stage, now)
+  open = deals.sum(deal => deal.expected_in_stage(stage, now))
+  StageForecast { stage, open, rate: close_rate(deals, stage, now) }
 }
 
-proof fn stages_divide_what_is_expected(deals: [Deal], week: Week) {
-  claim Stage.all.sum(stage => deals.sum(deal => deal.expected_in_stage(stage, week)))
-    == deals.sum(deal => deal.expected_amount(week))
+proof fn stages_divide_what_is_expected(deals: [Deal], now: Snapshot) {
+  claim Stage.all.sum(stage => deals.sum(deal => deal.expected_in_stage(stage, now)))
+    == deals.sum(deal => deal.expected_amount(now))
 
-  if deals.size > 0 {
-    stages_divide_what_is_expected(deals[..deals.size - 1], week)
-  }
+  if deals.size > 0 { stages_divide_what_is_expected(deals[..deals.size - 1], now) }
 }

@@ -1,5 +1,9 @@
 import ./examples { deal, entry }
 
+// These are weeks 14 and 15 of the records.
+const second_week = Snapshot { quarter: 1, number: 2 }
+const third_week = Snapshot { quarter: 1, number: 3 }
+
 // In the second week of the first quarter, four deals were at Demo, and one was won in time.
 fn first_quarter() -> List<Deal> {
   [
@@ -15,31 +19,31 @@ fn first_quarter() -> List<Deal> {
 
 test "history's odds come from the same week of earlier quarters" {
   deals = first_quarter() + [deal(13, [entry(1000, 20)]), deal(13, [entry(9000, 26)])]
-  made = forecast(deals, 14)
+  made = forecast(deals, second_week)
   expect made.stages[1]
     == StageForecast { stage: :demo, open: 1000, rate: CloseRate { won: 1, seen: 4 } }
   expect (made.won, made.by_history(), made.by_team()) == (70, 340, 420)
 }
 
 test "a stage with no history adds nothing" {
-  made = forecast(first_quarter() + [deal(13, [entry(1000, 20, stage: :contract)])], 14)
+  made = forecast(first_quarter() + [deal(13, [entry(1000, 20, stage: :contract)])], second_week)
   expect (made.by_history(), made.by_team()) == (90, 920)
-  expect forecast([], 0).by_history() == 0
+  expect forecast([], Snapshot { quarter: 0, number: 1 }).by_history() == 0
 }
 
 test "latecomers are averaged over the earlier quarters, from the same week on" {
   deals = first_quarter()
     + [deal(14, [entry(500, 20)], outcome: :won), deal(15, [entry(100, 20)], outcome: :won)]
-  expect forecast(deals, 27).latecomers() == (20 + 100) / 2
-  expect forecast(deals, 38).latecomers() == 0
+  expect forecast(deals, Snapshot { quarter: 2, number: 2 }).latecomers() == (20 + 100) / 2
+  expect forecast(deals, Snapshot { quarter: 2, number: 13 }).latecomers() == 0
 }
 
 test "what happens the week after a forecast doesn't change it" {
   entries = [entry(1000, 20), entry(5, 20, stage: :contract)]
   won = first_quarter() + [deal(14, entries, outcome: :won), deal(15, [entry(7, 20)])]
   lost = first_quarter() + [deal(14, entries, outcome: :lost(:price))]
-  expect forecast(won, 14) == forecast(lost, 14)
-  expect forecast(won, 15) != forecast(lost, 15)
+  expect forecast(won, second_week) == forecast(lost, second_week)
+  expect forecast(won, third_week) != forecast(lost, third_week)
 }
 
 test "each stage gets its own odds, rounded down to a dollar" {
@@ -51,7 +55,7 @@ test "each stage gets its own odds, rounded down to a dollar" {
       deal(1, past, outcome: :lost(:price)),
       deal(14, [entry(999, 20, stage: stage)]),
     ],
-    14,
+    second_week,
   )
   expect (made.by_team(), made.by_history()) == (by_team, 499)
 }

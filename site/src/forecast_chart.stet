@@ -1,5 +1,5 @@
 // Both forecasts, week by week, against the target.
-import ./calendar { Span, Week, day_name, first_week, last_week, week_number, weeks_in_quarter }
+import ./calendar { Snapshot, Span, weeks_in_quarter }
 import ./forecast { Forecast }
 import ./words { roughly }
 
@@ -37,8 +37,8 @@ pub view ForecastChart(forecasts: List<Forecast>, span: Span, target: Int) {
     <div class="plot">
       <div
         class="span"
-        style.left="{across(span.from)}%"
-        style.right="{100.0 - across(span.to)}%"
+        style.left="{across(span.earlier())}%"
+        style.right="{100.0 - across(span.later())}%"
       ></div>
       for millions in 0..=@ceiling / million {
         <div class="level" style.top="{down(millions * million, @ceiling)}%">
@@ -48,8 +48,9 @@ pub view ForecastChart(forecasts: List<Forecast>, span: Span, target: Int) {
         </div>
       }
       <div class="target" style.top="{down(target, @ceiling)}%"></div>
-      for week in first_week(span.quarter())..=last_week(span.quarter()) by 2 {
-        <span class="day" style.left="{across(week)}%">{day_name(week)}</span>
+      for number in 1..=weeks_in_quarter by 2 {
+        tick = Snapshot { quarter: span.quarter, number }
+        <span class="day" style.left="{across(tick)}%">{tick.day_name()}</span>
       }
       <svg viewBox="0 0 100 100" preserveAspectRatio="none" aria-hidden="true">
         for series in Series.all {
@@ -63,11 +64,11 @@ pub view ForecastChart(forecasts: List<Forecast>, span: Span, target: Int) {
 
 view WeekMarks(made: Forecast, ceiling: Int) {
   figures = Series.all.map(series => "{series.name} {roughly(series.amount(made))}")
-  label = "{day_name(made.week)}: {figures.join(", ")}"
+  label = "{made.snapshot.day_name()}: {figures.join(", ")}"
 
   <div
     class="week"
-    style.left="{across(made.week)}%"
+    style.left="{across(made.snapshot)}%"
     role="img"
     tabindex="0"
     aria-label={label}
@@ -80,12 +81,12 @@ view WeekMarks(made: Forecast, ceiling: Int) {
 }
 
 fn points(series: Series, forecasts: [Forecast], ceiling: Int) -> Text {
-  forecasts.map(made => "{across(made.week)},{down(series.amount(made), ceiling)}").join(" ")
+  forecasts.map(made => "{across(made.snapshot)},{down(series.amount(made), ceiling)}").join(" ")
 }
 
 // These two give a place in the plot, as percentages from its top left corner.
-fn across(week: Week) -> F64 {
-  (100.0 * F64(week_number(week) - 1) / F64(weeks_in_quarter - 1)).round_to(1)
+fn across(snapshot: Snapshot) -> F64 {
+  (100.0 * F64(snapshot.number - 1) / F64(weeks_in_quarter - 1)).round_to(1)
 }
 
 fn down(amount: Int, ceiling: Int) -> F64 {

@@ -1,5 +1,5 @@
 // The proof that a forecast has no hindsight: erasing the future changes none of its sums.
-import ./calendar { Week, quarter_of }
+import ./calendar { Snapshot, Week }
 import ./close_rates { closed_in, record_of }
 import ./deals { Deal, Stage }
 import ./latecomers { latecomer_money, unexpected_win }
@@ -24,45 +24,45 @@ fn cut_short(deal: Deal, week: Week) -> Deal {
   Deal { ..deal, entries: deal.entries[..kept], outcome: none }
 }
 
-pub proof fn sums_ignore_the_future(deals: [Deal], stage: Stage, week: Week) {
-  spec known = known_by(deals, week)
-  claim known.sum(deal => deal.won_amount(week)) == deals.sum(deal => deal.won_amount(week))
-  claim known.sum(deal => deal.expected_in_stage(stage, week))
-    == deals.sum(deal => deal.expected_in_stage(stage, week))
-  claim known.sum(deal => record_of(deal, stage, week).seen)
-    == deals.sum(deal => record_of(deal, stage, week).seen)
-  claim known.sum(deal => record_of(deal, stage, week).won)
-    == deals.sum(deal => record_of(deal, stage, week).won)
-  claim known.sum(deal => latecomer_money(deal, week))
-    == deals.sum(deal => latecomer_money(deal, week))
+pub proof fn sums_ignore_the_future(deals: [Deal], stage: Stage, now: Snapshot) {
+  spec known = known_by(deals, now.week())
+  claim known.sum(deal => deal.won_amount(now)) == deals.sum(deal => deal.won_amount(now))
+  claim known.sum(deal => deal.expected_in_stage(stage, now))
+    == deals.sum(deal => deal.expected_in_stage(stage, now))
+  claim known.sum(deal => record_of(deal, stage, now).seen)
+    == deals.sum(deal => record_of(deal, stage, now).seen)
+  claim known.sum(deal => record_of(deal, stage, now).won)
+    == deals.sum(deal => record_of(deal, stage, now).won)
+  claim known.sum(deal => latecomer_money(deal, now))
+    == deals.sum(deal => latecomer_money(deal, now))
 
   if deals.size > 0 {
     last = deals.size - 1
-    sums_ignore_the_future(deals[..last], stage, week)
-    deal_ignores_the_future(deals[last], stage, week)
+    sums_ignore_the_future(deals[..last], stage, now)
+    deal_ignores_the_future(deals[last], stage, now)
 
     // Without this step, the last claim takes a long search.
-    prove known.sum(deal => latecomer_money(deal, week))
-      == known_by(deals[..last], week).sum(deal => latecomer_money(deal, week))
-        + latecomer_money(deals[last], week)
+    prove known.sum(deal => latecomer_money(deal, now))
+      == known_by(deals[..last], now.week()).sum(deal => latecomer_money(deal, now))
+        + latecomer_money(deals[last], now)
   }
 }
 
-proof fn deal_ignores_the_future(deal: Deal, stage: Stage, week: Week) {
-  spec known = cut_short(deal, week)
-  claim known.won_amount(week) == deal.won_amount(week)
-  claim known.expected_in_stage(stage, week) == deal.expected_in_stage(stage, week)
-  claim record_of(known, stage, week) == record_of(deal, stage, week)
-  claim latecomer_money(known, week) == latecomer_money(deal, week)
-  claim if deal.opened > week {
-    record_of(deal, stage, week).seen == 0 and latecomer_money(deal, week) == 0
+proof fn deal_ignores_the_future(deal: Deal, stage: Stage, now: Snapshot) {
+  spec known = cut_short(deal, now.week())
+  claim known.won_amount(now) == deal.won_amount(now)
+  claim known.expected_in_stage(stage, now) == deal.expected_in_stage(stage, now)
+  claim record_of(known, stage, now) == record_of(deal, stage, now)
+  claim latecomer_money(known, now) == latecomer_money(deal, now)
+  claim if deal.opened > now.week() {
+    record_of(deal, stage, now).seen == 0 and latecomer_money(deal, now) == 0
   }
 
-  prove every quarter in 0..quarter_of(week) {
-    closed_in(known, stage, week, quarter) == closed_in(deal, stage, week, quarter)
+  prove every quarter in 0..now.quarter {
+    closed_in(known, stage, now, quarter) == closed_in(deal, stage, now, quarter)
   }
 
-  prove every quarter in 0..quarter_of(week) {
-    unexpected_win(known, week, quarter) == unexpected_win(deal, week, quarter)
+  prove every quarter in 0..now.quarter {
+    unexpected_win(known, now, quarter) == unexpected_win(deal, now, quarter)
   }
 }

@@ -1,27 +1,26 @@
 // Part of every quarter comes from deals that weren't expected until late in it. Close rates can't
 // see those, so a forecast that left them out would nearly always be too low.
-import ./calendar { Quarter, Week, last_week, quarter_of, same_week_in }
+import ./calendar { Quarter, Snapshot, end_of, last_week, same_week_in }
 import ./close_rates { closed_in }
 import ./deals { Deal, Dollars, Stage }
 
 // What the deal brought to earlier quarters after this week of them, without having been expected.
-pub fn latecomer_money(deal: Deal, week: Week) -> Int {
-  claim result
-    == range_list(0, quarter_of(week)).sum(quarter => unexpected_win(deal, week, quarter))
+pub fn latecomer_money(deal: Deal, now: Snapshot) -> Int {
+  claim result == range_list(0, now.quarter).sum(quarter => unexpected_win(deal, now, quarter))
 
   var total = 0
-  for quarter in 0..quarter_of(week) { total += unexpected_win(deal, week, quarter) }
+  for quarter in 0..now.quarter { total += unexpected_win(deal, now, quarter) }
   total
 }
 
-pub fn unexpected_win(deal: Deal, week: Week, quarter: Quarter) -> Dollars {
+pub fn unexpected_win(deal: Deal, now: Snapshot, quarter: Quarter) -> Dollars {
   spec is_latecomer = deal.outcome == :won
-    and same_week_in(quarter, week) < deal.last_entered() <= last_week(quarter)
-    and deal.expected_at(same_week_in(quarter, week)) is none
+    and same_week_in(quarter, now).week() < deal.last_entered() <= last_week(quarter)
+    and deal.expected_at(same_week_in(quarter, now)) is none
   claim result == if is_latecomer { deal.entries[deal.entries.size - 1].amount } else { 0 }
 
-  (then, end) = (same_week_in(quarter, week), last_week(quarter))
-  if deal.was_won(then + 1, end) and deal.expected_at(then) is none {
+  (then, end) = (same_week_in(quarter, now), end_of(quarter))
+  if deal.was_won(then.week() + 1, end.week()) and deal.expected_at(then) is none {
     deal.won_amount(end)
   } else {
     0
@@ -30,14 +29,14 @@ pub fn unexpected_win(deal: Deal, week: Week, quarter: Quarter) -> Dollars {
 
 // History neither misses a past quarter's win nor counts it twice. By that week it had been won
 // already, or it's in the close rate of one stage, or it's a latecomer.
-pub proof fn each_win_counts_once(deal: Deal, week: Week, quarter: Quarter) {
-  require quarter < quarter_of(week)
+pub proof fn each_win_counts_once(deal: Deal, now: Snapshot, quarter: Quarter) {
+  require quarter < now.quarter
 
-  spec won = deal.won_amount(last_week(quarter))
+  spec won = deal.won_amount(end_of(quarter))
   spec in_close_rates =
-    Stage.all.sum(stage => if closed_in(deal, stage, week, quarter) == true { won } else { 0 })
+    Stage.all.sum(stage => if closed_in(deal, stage, now, quarter) == true { won } else { 0 })
   claim won
-    == deal.won_amount(same_week_in(quarter, week))
+    == deal.won_amount(same_week_in(quarter, now))
       + in_close_rates
-      + unexpected_win(deal, week, quarter)
+      + unexpected_win(deal, now, quarter)
 }

@@ -1,11 +1,11 @@
 // The controls that choose two snapshots.
 import widgets/range_slider { Range }
-import ./calendar { Span, Week, day_name, first_week, week_number }
+import ./calendar { Span, Week, day_name, first_week }
 import ./company { newest_week }
 
 pub view SnapshotPicker(span: Span, on.pick: Span) {
-  live first = first_week(span.quarter())
-  live last = newest_week(span.quarter())
+  live first = first_week(span.quarter)
+  live last = newest_week(span.quarter)
 
   // The slider has to be tied to a var, which follows the span when something else changes that.
   var thumbs = thumbs_of(span)
@@ -30,9 +30,13 @@ pub view SnapshotPicker(span: Span, on.pick: Span) {
         low_label="Earlier snapshot, {day_name(span.from)}"
         high_label="Later snapshot, {day_name(span.to)}"
         min={1}
-        max={week_number(@last)}
+        max={@last - @first + 1}
         value={edit @thumbs}
-        on.input={on.pick(Span { from: @first + @thumbs.low - 1, to: @first + @thumbs.high - 1 })}
+        on.input={on.pick(Span {
+          ..span,
+          from: @first + @thumbs.low - 1,
+          to: @first + @thumbs.high - 1,
+        })}
       />
       <ol aria-hidden="true">
         for week in @first..=@last {
@@ -52,7 +56,7 @@ pub view SnapshotPicker(span: Span, on.pick: Span) {
 
 // A screen reader says a thumb's value after its date, so that's the week's number in its quarter.
 fn thumbs_of(span: Span) -> Range {
-  Range { low: week_number(span.from), high: week_number(span.to) }
+  Range { low: span.earlier().number, high: span.later().number }
 }
 
 view WeekSelect(label: Str, week: Week, first: Week, last: Week, on.pick: Week) {

@@ -1,5 +1,4 @@
 // The headline, and the quarter's main figures.
-import ./calendar { day_name }
 import ./forecast { Forecast }
 import ./words { percent, roughly }
 
@@ -8,16 +7,16 @@ pub view Summary(then: Forecast, now: Forecast, target: Int) {
     <hgroup>
       <h2>{headline(then, now)}</h2>
       <p>
-        "On {day_name(then.week)} the quarter looked {against_target(then, target)}."
-        if now.week != then.week {
-          " By {day_name(now.week)} it was {against_target(now, target)}."
+        "On {then.snapshot.day_name()} the quarter looked {against_target(then, target)}."
+        if now.snapshot != then.snapshot {
+          " By {now.snapshot.day_name()} it was {against_target(now, target)}."
         }
       </p>
     </hgroup>
     <dl>
       <Figure
         class="tone-won"
-        label="Won by {day_name(now.week)}"
+        label="Won by {now.snapshot.day_name()}"
         data-tip="Everything signed since the quarter began"
         amount={now.won}
       >
@@ -29,7 +28,7 @@ pub view Summary(then: Forecast, now: Forecast, target: Int) {
         data-tip="What’s won, plus each expected deal at the team’s odds for its stage"
         amount={now.by_team()}
       >
-        "{roughly(then.by_team())} on {day_name(then.week)}"
+        "{roughly(then.by_team())} on {then.snapshot.day_name()}"
       </Figure>
       <Figure
         class="tone-history"
@@ -37,7 +36,7 @@ pub view Summary(then: Forecast, now: Forecast, target: Int) {
         data-tip="What’s won, plus each expected deal at its stage’s real close rate, plus the usual latecomers"
         amount={now.by_history()}
       >
-        "{roughly(then.by_history())} on {day_name(then.week)}"
+        "{roughly(then.by_history())} on {then.snapshot.day_name()}"
       </Figure>
     </dl>
   </div>
@@ -52,8 +51,8 @@ view Figure(label: Str, amount: Int, children: view(), ...div) {
 }
 
 fn headline(then: Forecast, now: Forecast) -> Text {
-  if now.week == then.week { return "Pick two different weeks to see what changed" }
-  weeks = (now.week - then.week).with_noun("week", "weeks")
+  if now.snapshot == then.snapshot { return "Pick two different weeks to see what changed" }
+  weeks = (now.snapshot.number - then.snapshot.number).with_noun("week", "weeks")
   change = now.by_team() - then.by_team()
   if change == 0 { return "The team’s figure held for {weeks}" }
   "The team’s figure {if change < 0 { "fell" } else { "rose" }} {roughly(change.abs())} in {weeks}"

@@ -1,11 +1,11 @@
 // How both forecasts did in earlier quarters, when they were made just as far in.
-import ./calendar { Week, day_name, quarter_name, week_number }
+import ./calendar { Snapshot, quarter_name }
 import ./deals { Deal }
 import ./trials { trials_before }
 import ./words { percent, roughly }
 
-pub view TrackRecord(deals: List<Deal>, week: Week) {
-  live trials = trials_before(deals, week)
+pub view TrackRecord(deals: List<Deal>, now: Snapshot) {
+  live trials = trials_before(deals, now)
   live longest =
     @trials.map(trial => max(trial.won, max(trial.by_team, trial.by_history))).max() else 0
 
@@ -14,7 +14,7 @@ pub view TrackRecord(deals: List<Deal>, week: Week) {
       <hgroup>
         <h2>"Who was right before?"</h2>
         <p>
-          "{day_name(week)} is week {week_number(week)}. Here’s what each said in that week of earlier quarters, and what was won in the end."
+          "{now.day_name()} is week {now.number}. Here’s what each said in that week of earlier quarters, and what was won in the end."
         </p>
       </hgroup>
     </header>

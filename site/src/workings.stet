@@ -2,12 +2,11 @@
 import fields
 import extra/data_table { column }
 import widgets/tabs
-import ./calendar { day_name, quarter_of, week_number }
 import ./close_rates { CloseRate }
 import ./forecast { Forecast }
 import ./words { dollars, percent }
 
-type Snapshot = earlier | later
+type End = earlier | later
 
 data Row {
   name: Text,
@@ -37,7 +36,7 @@ fn rows_of(made: Forecast) -> List<Row> {
 }
 
 pub view Workings(then: Forecast, now: Forecast) {
-  var shown = Snapshot.earlier
+  var shown = End.earlier
   live made = if @shown == :earlier { then } else { now }
 
   <section class="panel workings">
@@ -45,20 +44,21 @@ pub view Workings(then: Forecast, now: Forecast) {
       <hgroup>
         <h2>"Why the forecasts differ"</h2>
         <p>
-          "The team gives each stage fixed odds. History looks at week {week_number(@made.week)} of "
-          "the {quarter_of(@made.week)} earlier quarters, and counts the expected deals that were won "
+          "The team gives each stage fixed odds. History looks at week {@made.snapshot.number} of "
+          "the {@made.snapshot.quarter} earlier quarters, and counts the expected deals that were won "
           "by the quarter’s end. It adds the average that came in later from deals nobody expected."
         </p>
       </hgroup>
       <tabs.Tabs
         id="workings"
         aria-label="Date of the forecast"
-        items={Snapshot.all}
+        items={End.all}
         selected={@shown}
         on.select={@shown = value}
       >
-        view label(snapshot) {
-          "As of {day_name(if snapshot == :earlier { then.week } else { now.week })}"
+        view label(end) {
+          snapshot = if end == :earlier { then.snapshot } else { now.snapshot }
+          "As of {snapshot.day_name()}"
         }
       </tabs.Tabs>
     </header>
