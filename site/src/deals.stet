@@ -45,7 +45,7 @@ pub type Status = open | won(week: Week) | lost(LossReason)
 pub data Standing { stage: Stage, amount: Dollars, due: Week, status: Status }
 
 // Returns none if the deal hadn't been opened yet. The other rules see deals through this.
-pub fn Deal.at(self, week: Week) -> Standing? {
+pub fn Deal.at(self, week: Int) -> Standing? {
   claim (result is none) == (week < @opened)
 
   // An outcome shows from the week in which it came, and never before.
@@ -109,7 +109,7 @@ pub fn expected_total(deals: [Deal], now: Snapshot) -> Int {
 }
 
 // Says whether the deal was won in a week from `since` to `week`, including both.
-pub fn Deal.was_won(self, since: Int, week: Week) -> Bool {
+pub fn Deal.was_won(self, since: Int, week: Int) -> Bool {
   claim result == (@outcome == :won and since <= @last_entered() <= week)
 
   @at(week) is some(standing) and standing.status is :won(won_in) and won_in >= since

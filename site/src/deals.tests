@@ -31,3 +31,14 @@ test "only a later close date is a postponement, and only once it has happened" 
   slipping = deal(3, [entry(1, 6), entry(1, 8), entry(1, 7), entry(1, 7), entry(1, 20)])
   expect [0, 3, 4, 6, 7, 90].map(week => slipping.postponements(week)) == [0, 0, 1, 1, 2, 2]
 }
+
+test "a quarter's last Friday is its week 13, and the next one's week 0" {
+  deals = [
+    deal(12, [entry(1, 12)], outcome: :won),
+    deal(12, [entry(20, 25)]),
+    deal(12, [entry(300, 26)]),
+  ]
+  (closing, opening) = (Snapshot { quarter: 0, number: 13 }, Snapshot { quarter: 1, number: 0 })
+  expect (won_total(deals, closing), expected_total(deals, closing)) == (1, 0)
+  expect (won_total(deals, opening), expected_total(deals, opening)) == (0, 20)
+}

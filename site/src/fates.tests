@@ -2,8 +2,8 @@ import ./examples { deal, entry }
 
 const span = Span { quarter: 0, from: 2, to: 4 }
 
-fn story(followed: Deal) -> Text {
-  move = follow(followed, 0, span) else return "left out"
+fn story(followed: Deal, over: Span = span) -> Text {
+  move = follow(followed, 0, over) else return "left out"
   "{move.origin.name} {move.before} > {move.detail.name} {move.after}"
 }
 
@@ -77,4 +77,13 @@ test "a deal that joins twice still starts with its size and stage in the earlie
     after: 8,
     postponements: 1,
   }
+}
+
+test "from week 0, deals are followed by the chosen quarter, and that day's outcomes aren't in it" {
+  over = Span { quarter: 1, from: 12, to: 13 }
+  expect story(deal(12, [entry(5, 25)]), over: over) == "expected 5 > stalled 5"
+  expect story(deal(12, [entry(5, 25), entry(5, 26)]), over: over) == "expected 5 > next_quarter 5"
+  expect story(deal(12, [entry(5, 26), entry(5, 25)]), over: over) == "pulled_in 5 > stalled 5"
+  expect story(deal(12, [entry(5, 20)], outcome: :won), over: over) == "left out"
+  expect story(deal(12, [entry(5, 20)], outcome: :lost(:price)), over: over) == "left out"
 }

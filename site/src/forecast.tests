@@ -59,3 +59,24 @@ test "each stage gets its own odds, rounded down to a dollar" {
   )
   expect (made.by_team(), made.by_history()) == (by_team, 499)
 }
+
+test "the first quarter's week 0 has no deals, so all of its wins are latecomers" {
+  deals = first_quarter() + [deal(0, [entry(500, 5)], outcome: :won), deal(0, [entry(9, 5)])]
+  before_records = forecast(deals, Snapshot { quarter: 0, number: 0 })
+  expect (before_records.by_team(), before_records.by_history()) == (0, 0)
+
+  // One of the three wins of $10 came on this very Friday.
+  made = forecast(deals, Snapshot { quarter: 1, number: 0 })
+  expect made.stages.all(row => row.rate.seen == 0)
+  expect (made.won, made.latecomers()) == (0, 530)
+}
+
+test "week 0 learns from a win on that Friday, and not from one a week later" {
+  week_zero = Snapshot { quarter: 2, number: 0 }
+  that_day = deal(12, List.filled(14, entry(10, 25)), outcome: :won)
+  entries = List.filled(15, entry(1000, 25))
+  made = forecast([that_day, deal(12, entries, outcome: :won)], week_zero)
+  expect made.stages[1]
+    == StageForecast { stage: :demo, open: 1000, rate: CloseRate { won: 1, seen: 2 } }
+  expect made == forecast([that_day, deal(12, entries, outcome: :lost(:price))], week_zero)
+}

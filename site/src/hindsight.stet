@@ -1,11 +1,11 @@
 // The proof that a forecast has no hindsight: erasing the future changes none of its sums.
-import ./calendar { Snapshot, Week }
+import ./calendar { Snapshot }
 import ./close_rates { closed_in, record_of }
 import ./deals { Deal, Stage }
 import ./latecomers { latecomer_money, unexpected_win }
 
 // The records as they were in `week`, without the deals that were opened afterward.
-pub spec fn known_by(deals: [Deal], week: Week) -> [Deal] {
+pub spec fn known_by(deals: [Deal], week: Int) -> [Deal] {
   // If this erased too little, the proofs below would say nothing.
   claim every deal in result { deal.last_entered() <= week }
 
@@ -16,7 +16,7 @@ pub spec fn known_by(deals: [Deal], week: Week) -> [Deal] {
 }
 
 // Erases the deal's later entries, and its outcome if that was still to come.
-fn cut_short(deal: Deal, week: Week) -> Deal {
+fn cut_short(deal: Deal, week: Int) -> Deal {
   claim if deal.opened <= week < deal.last_entered() { result.outcome is none }
 
   kept = week - deal.opened + 1
