@@ -1,7 +1,7 @@
 import widgets/floating { Placement }
 import widgets/tooltips
 import ./breakdown { Breakdown }
-import ./calendar { Span, first_week, quarter_name, snapshot_of }
+import ./calendar { Span, quarter_name, snapshot_of, week_zero }
 import ./company { Period, invent_deals, newest_week }
 import ./deal_table { DealTable }
 import ./deals { Owner, Stage }
@@ -35,7 +35,7 @@ view Page(
   live moves = compare(@deals, @span)
   live part = Part { source: @source, sink: @sink, detail: @detail }
   live filter = Filter { part: @part, owner: @owner, stage: @stage, delays: @delays }
-  live start = first_week(@quarter.quarter)
+  live start = week_zero(@quarter.quarter)
   live forecasts = List.filled_by(
     newest_week(@quarter.quarter) - @start + 1,
     i => forecast(@deals, snapshot_of(@quarter.quarter, @start + i)),

@@ -28,23 +28,26 @@ pub fn last_week(quarter: Quarter) -> Week {
   first_week(quarter) + weeks_in_quarter - 1
 }
 
+// The last week of the quarter before. For the first quarter that's -1, which is before the
+// records.
+pub fn week_zero(quarter: Quarter) -> Int { first_week(quarter) - 1 }
+
 // A week's place in its quarter. Week 0 is the same Friday as week 13 of the quarter before.
 pub type WeekNumber = Int where 0 <= it <= weeks_in_quarter
 
 // One Friday's records, as one quarter sees them.
 pub data Snapshot { quarter: Quarter, number: WeekNumber }
 
-// This is -1 for the first quarter's week 0, which is before the records.
 pub fn Snapshot.week(self) -> Int {
   claim result == 13 * @quarter + @number - 1
 
-  first_week(@quarter) + @number - 1
+  week_zero(@quarter) + @number
 }
 
 pub fn snapshot_of(quarter: Quarter, week: Week) -> Snapshot {
   claim result.quarter == quarter and result.week() == week
 
-  Snapshot { quarter, number: week - first_week(quarter) + 1 }
+  Snapshot { quarter, number: week - week_zero(quarter) }
 }
 
 pub fn end_of(quarter: Quarter) -> Snapshot { snapshot_of(quarter, last_week(quarter)) }
@@ -58,7 +61,7 @@ pub fn same_week_in(quarter: Quarter, now: Snapshot) -> Snapshot {
 
 // The weeks of the two snapshots that are compared. They're in order, and both are the quarter's.
 pub data Span { quarter: Quarter, from: Week, to: Week }
-  where first_week(quarter) - 1 <= from <= to <= last_week(quarter)
+  where week_zero(quarter) <= from <= to <= last_week(quarter)
 
 pub fn Span.earlier(self) -> Snapshot { snapshot_of(@quarter, @from) }
 

@@ -1,6 +1,6 @@
 // Invents two years of a company's deals. The seed is fixed, so everyone sees the same ones.
 import random { Rng }
-import ./calendar { Quarter, Span, Week, first_week, last_week, snapshot_of }
+import ./calendar { Quarter, Span, Week, first_week, last_week, snapshot_of, week_zero }
 import ./deals { Deal, Dollars, Entry, LossReason, Outcome, Owner, Stage }
 
 // The newest snapshot is that of December 11, 2026.
@@ -24,19 +24,19 @@ pub fn Period.span(self, from: Int?, to: Int?) -> Span {
   // Two snapshots that exist, and are in order, are the ones that are shown.
   claim if from is some(first)
       and to is some(second)
-      and 1 <= first <= second <= 13
+      and 0 <= first <= second <= 13
       and first_week(@quarter) + second - 1 <= latest_week {
     result.earlier().number == first and result.later().number == second
   }
 
+  // Week 0 is shown just when it's asked for, so a link such as `to=3` starts from week 1.
+  claim (result.earlier().number == 0) == (from == 0 or to == 0)
+
   newest = snapshot_of(@quarter, newest_week(@quarter)).number
-  later = (to else newest).clamp(1, newest)
-  earlier = (from else (later - 6)).clamp(1, later)
-  Span {
-    quarter: @quarter,
-    from: first_week(@quarter) + earlier - 1,
-    to: first_week(@quarter) + later - 1,
-  }
+  later = if to == 0 { 0 } else { (to else newest).clamp(1, newest) }
+  earlier = if from == 0 or to == 0 { 0 } else { (from else (later - 6)).clamp(1, later) }
+  start = week_zero(@quarter)
+  Span { quarter: @quarter, from: start + earlier, to: start + later }
 }
 
 const seed = 3

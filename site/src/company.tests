@@ -33,9 +33,9 @@ test "every pair of snapshots that can be picked agrees with the forecasts besid
   set_time_limit(120s)
   deals = invent_deals()
   for quarter in Period.all.map(period => period.quarter) {
-    for to in first_week(quarter)..=newest_week(quarter) {
+    for to in week_zero(quarter)..=newest_week(quarter) {
       now = forecast(deals, snapshot_of(quarter, to))
-      for from in first_week(quarter)..=to {
+      for from in week_zero(quarter)..=to {
         span = Span { quarter, from, to }
         moves = compare(deals, span)
         expect Source.expected.total(moves) == expected_total(deals, span.earlier())

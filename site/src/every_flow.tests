@@ -2,7 +2,7 @@
 // plain model.
 import test_tabs { BrowserTab, css, open_tab }
 import ./company { invent_deals }
-import ./model { Story, in_percent, in_thousands, stories_of, total, week_of }
+import ./model { Story, end_of, in_percent, in_thousands, stories_of, total, week_of }
 
 with test_tabs
 
@@ -128,10 +128,10 @@ test "the flow and the findings are right for each week, and for each quarter so
   deals = invent_deals()
   quarter = each(1, 2, 3, 4)
   tab = open_tab("/")
-  for to in 1..=if quarter == 4 { 11 } else { 13 } {
-    for from in Set.of([1, max(to - 1, 1)]) {
+  for to in 0..=if quarter == 4 { 11 } else { 13 } {
+    for from in Set.of([0, min(to, 1), max(to - 1, 0)]) {
       tab.visit("/?quarter=q{quarter}&from={from}&to={to}")
-      stories = stories_of(deals, week_of(quarter, from), week_of(quarter, to))
+      stories = stories_of(deals, week_of(quarter, from), week_of(quarter, to), end_of(quarter))
       check_flow_chart(tab, stories)
       check_small_charts(tab, stories, [])
       check_findings(tab, stories)
@@ -142,7 +142,7 @@ test "the flow and the findings are right for each week, and for each quarter so
 test "each ribbon of each quarter filters the charts, and lists all of its deals" {
   set_time_limit(5m)
   quarter = each(1, 2, 3, 4)
-  stories = stories_of(invent_deals(), week_of(quarter, 3), week_of(quarter, 8))
+  stories = stories_of(invent_deals(), week_of(quarter, 3), week_of(quarter, 8), end_of(quarter))
   tab = open_tab("/?from=3&to=8")
   tab.click("Q{quarter} 2026")
   for ribbon in ribbons_in(stories) {
@@ -156,7 +156,7 @@ test "each ribbon of each quarter filters the charts, and lists all of its deals
 test "a bar from each small chart narrows the choice, and a second click widens it again" {
   set_time_limit(5m)
   quarter = each(1, 2, 3, 4)
-  stories = stories_of(invent_deals(), week_of(quarter, 2), week_of(quarter, 10))
+  stories = stories_of(invent_deals(), week_of(quarter, 2), week_of(quarter, 10), end_of(quarter))
   tab = open_tab("/?quarter=q{quarter}&from=2&to=10")
   var chosen = List<Text>()
   if each(false, true) {

@@ -2,11 +2,11 @@
 import test_tabs { BrowserTab, css, open_tab }
 import ./company { invent_deals }
 import ./deals { Deal }
-import ./model { Outlook, day_of, in_brief, in_percent, outlook_in, week_of, won_by }
+import ./model { Outlook, day_of, end_of, in_brief, in_percent, outlook_in, week_of, won_by }
 
 with test_tabs
 
-// Each quarter of 2026, with its target and the number of snapshots that it has.
+// Each quarter of 2026, with its target and the number of its newest week.
 const quarters = [(1, 3_600_000, 13), (2, 3_800_000, 13), (3, 4_000_000, 13), (4, 4_800_000, 11)]
 
 fn style(tab: BrowserTab, selector: Str) -> Text? { tab.attribute(css(selector), "style") }
@@ -20,7 +20,7 @@ fn fraction(part: Int, whole: Int) -> F64 { (100.0 * F64(part) / F64(whole)).rou
 test "each quarter's chart has its own target, and each week's own forecasts" {
   (quarter, target, weeks) = quarters[each(0..4)]
   deals = invent_deals()
-  outlooks = List.filled_by(weeks, i => outlook_in(deals, week_of(quarter, i + 1)))
+  outlooks = List.filled_by(weeks + 1, i => outlook_in(deals, week_of(quarter, i), end_of(quarter)))
   tab = open_tab("/?quarter=q{quarter % 4 + 1}")
   tab.click("Q{quarter} 2026")
 
@@ -33,14 +33,14 @@ test "each quarter's chart has its own target, and each week's own forecasts" {
   expect tab.texts(css(".legend .dashed")) == ["Target, {in_brief(target)}"]
   expect style(tab, ".target") == "top: {depth(target, ceiling)}%;"
 
-  expect tab.count(css(".plot .week")) == weeks
+  expect tab.count(css(".plot .week")) == weeks + 1
   for column, series in ["team", "history", "won"] {
     var points = List<Text>()
     for i, made in outlooks {
-      (left, top) = (fraction(i, 12), depth([made.team, made.history, made.won][column], ceiling))
+      (left, top) = (fraction(i, 13), depth([made.team, made.history, made.won][column], ceiling))
       figures =
         "team {in_brief(made.team)}, history {in_brief(made.history)}, won {in_brief(made.won)}"
-      marks = "[aria-label='{day_of(week_of(quarter, i + 1))}: {figures}']"
+      marks = "[aria-label='{day_of(week_of(quarter, i))}: {figures}']"
       expect style(tab, marks) == "left: {left}%;"
       expect style(tab, "{marks} .tone-{series}") == "top: {top}%;"
       points.push("{left},{top}")
@@ -58,8 +58,8 @@ fn against(target: Int, team: Int) -> Text {
   }
 }
 
-fn check_summary(tab: BrowserTab, deals: [Deal], from: Int, to: Int, target: Int) {
-  (then, now) = (outlook_in(deals, from), outlook_in(deals, to))
+fn check_summary(tab: BrowserTab, deals: [Deal], from: Int, to: Int, end: Int, target: Int) {
+  (then, now) = (outlook_in(deals, from, end), outlook_in(deals, to, end))
   moved = if now.team < then.team { "fell" } else { "rose" }
   weeks = (to - from).with_noun("week", "weeks")
   expect tab.texts(css(".summary h2, .summary p")) == [
@@ -86,9 +86,9 @@ fn read_column(tab: BrowserTab, number: Int) -> List<Text> {
 
 fn in_dollars(amounts: [Int]) -> List<Text> { amounts.map(amount => "${amount.with_commas()}") }
 
-fn check_workings(tab: BrowserTab, deals: [Deal], week: Int) {
-  made = outlook_in(deals, week)
-  expect tab.has_text(css(".workings hgroup"), "week {week % 13 + 1} of the {week / 13} earlier")
+fn check_workings(tab: BrowserTab, deals: [Deal], week: Int, end: Int) {
+  made = outlook_in(deals, week, end)
+  expect tab.has_text(css(".workings hgroup"), "week {week + 13 - end} of the {end / 13} earlier")
   expect read_column(tab, 2) == in_dollars(made.lines.map(line => line.open))
   expect tab.texts(css(".odds .tone-history"))
     == made.lines.map(line => "History {in_percent(line.closed, line.seen)}")
@@ -109,12 +109,13 @@ fn verdict(said: Int, won: Int) -> Text {
   "{in_brief(said)} {in_percent((said - won).abs(), won)} {if said < won { "low" } else { "high" }}"
 }
 
-fn check_track_record(tab: BrowserTab, deals: [Deal], week: Int) {
+fn check_track_record(tab: BrowserTab, deals: [Deal], week: Int, end: Int) {
   var lines = List<Text>()
-  for then in [week - 13, week - 26, week - 39] {
-    (made, won) = (outlook_in(deals, then), won_by(deals, then - then % 13 + 12))
+  for back in [13, 26, 39] {
+    (then, ended) = (week - back, end - back)
+    (made, won) = (outlook_in(deals, then, ended), won_by(deals, ended, ended))
     lines += [
-      "Q{then % 52 / 13 + 1} {2025 + then / 52}",
+      "Q{ended % 52 / 13 + 1} {2025 + ended / 52}",
       "Team {verdict(made.team, won)}",
       "History {verdict(made.history, won)}",
       "Won {in_brief(won)}",
@@ -122,7 +123,7 @@ fn check_track_record(tab: BrowserTab, deals: [Deal], week: Int) {
   }
 
   expect tab.texts(css(".trial > *")) == lines
-  expect tab.has_text(css(".track-record hgroup"), "{day_of(week)} is week {week % 13 + 1}.")
+  expect tab.has_text(css(".track-record hgroup"), "{day_of(week)} is week {week + 13 - end}.")
 }
 
 test "the headline, the track record and the workings follow the dates through each quarter" {
@@ -131,15 +132,16 @@ test "the headline, the track record and the workings follow the dates through e
   deals = invent_deals()
   tab = open_tab("/?from=1&to=1")
   tab.click("Q{quarter} 2026")
-  for number in 1..weeks {
+  end = end_of(quarter)
+  for number in 0..weeks {
     (from, to) = (week_of(quarter, number), week_of(quarter, min(number + 3, weeks)))
     tab.type("From", day_of(from))
     tab.type("To", day_of(to))
-    check_summary(tab, deals, from, to, target)
-    check_track_record(tab, deals, from)
+    check_summary(tab, deals, from, to, end, target)
+    check_track_record(tab, deals, from, end)
     for week in [from, to] {
       tab.click("As of {day_of(week)}")
-      check_workings(tab, deals, week)
+      check_workings(tab, deals, week, end)
     }
   }
 }

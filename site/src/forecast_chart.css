@@ -22,7 +22,7 @@
 svg { width: 100%; height: 100%; overflow: visible }
 polyline { fill: none; stroke: var(--tone); stroke-width: 2.5px; vector-effect: non-scaling-stroke }
 
-.week { width: calc(100% / 12); height: 100%; border-radius: 4px; translate: -50% }
+.week { width: calc(100% / 13); height: 100%; border-radius: 4px; translate: -50% }
 .week:hover { background: linear-gradient(var(--input), var(--input)) center / 1px 100% no-repeat }
 
 .week span {

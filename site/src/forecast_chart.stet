@@ -86,7 +86,7 @@ fn points(series: Series, forecasts: [Forecast], ceiling: Int) -> Text {
 
 // These two give a place in the plot, as percentages from its top left corner.
 fn across(snapshot: Snapshot) -> F64 {
-  (100.0 * F64(snapshot.number - 1) / F64(weeks_in_quarter - 1)).round_to(1)
+  (100.0 * F64(snapshot.number) / F64(weeks_in_quarter)).round_to(1)
 }
 
 fn down(amount: Int, ceiling: Int) -> F64 {

@@ -16,8 +16,11 @@ pub const details: List<Text> = [
   "Even further out", "Lost to a rival", "Lost on price", "Buyer went quiet",
 ]
 
-// Week `number` of a quarter of 2026. Both count from 1, as they do in the page's address.
+// Week `number` of a quarter of 2026. They're numbered as they are in the page's address.
 pub fn week_of(quarter: Int, number: Int) -> Int { 52 + 13 * (quarter - 1) + number - 1 }
+
+// The 13th Friday of a quarter of 2026. Below, the chosen quarter is always given by this `end`.
+pub fn end_of(quarter: Int) -> Int { week_of(quarter, 13) }
 
 fn entries_by(deal: Deal, week: Int) -> [Entry] {
   deal.entries[..(week - deal.opened + 1).clamp(0, deal.entries.size)]
@@ -31,8 +34,8 @@ fn is_closed(deal: Deal, week: Int) -> Bool {
   deal.outcome is not none and entries_by(deal, week).size == deal.entries.size
 }
 
-fn is_expected(deal: Deal, week: Int) -> Bool {
-  deal.opened <= week and not is_closed(deal, week) and entry_in(deal, week).due / 13 <= week / 13
+fn is_expected(deal: Deal, week: Int, end: Int) -> Bool {
+  deal.opened <= week and not is_closed(deal, week) and entry_in(deal, week).due <= end
 }
 
 fn is_won_between(deal: Deal, earlier: Int, later: Int) -> Bool {
@@ -52,13 +55,13 @@ pub data Story {
   after: Int,
 }
 
-pub fn stories_of(deals: [Deal], from: Int, to: Int) -> List<Story> {
-  deals.filter_map(deal => story_of(deal, from, to))
+pub fn stories_of(deals: [Deal], from: Int, to: Int, end: Int) -> List<Story> {
+  deals.filter_map(deal => story_of(deal, from, to, end))
 }
 
-fn story_of(deal: Deal, from: Int, to: Int) -> Story? {
+fn story_of(deal: Deal, from: Int, to: Int, end: Int) -> Story? {
   weeks = List.filled_by(to - from + 1, i => from + i)
-  is_followed = is_won_between(deal, from, to) or weeks.any(week => is_expected(deal, week))
+  is_followed = is_won_between(deal, from, to) or weeks.any(week => is_expected(deal, week, end))
   if not is_followed { return none }
   (first, last) = (entries_by(deal, from).last() else deal.entries[0], entry_in(deal, to))
 
@@ -75,13 +78,13 @@ fn story_of(deal: Deal, from: Int, to: Int) -> Story? {
     some(:lost(:rival)) => ("Lost", "Lost to a rival")
     some(:lost(:price)) => ("Lost", "Lost on price")
     some(:lost(:no_decision)) => ("Lost", "Buyer went quiet")
-    none if last.due / 13 > to / 13 + 1 => ("Pushed out", "Even further out")
-    none if last.due / 13 > to / 13 => ("Pushed out", "To next quarter")
+    none if last.due > end + 13 => ("Pushed out", "Even further out")
+    none if last.due > end => ("Pushed out", "To next quarter")
     none if Int(first.stage) < Int(last.stage) => ("Still expected", "Moved up a stage")
     none => ("Still expected", "No progress")
   }
 
-  source = if is_expected(deal, from) {
+  source = if is_expected(deal, from, end) {
     "Expected"
   } else if deal.opened <= from {
     "Pulled in"
@@ -136,34 +139,34 @@ pub data StageLine { open: Int, closed: Int, seen: Int, team: Int, history: Int 
 
 pub data Outlook { lines: List<StageLine>, won: Int, latecomers: Int, team: Int, history: Int }
 
-pub fn outlook_in(deals: [Deal], week: Int) -> Outlook {
+pub fn outlook_in(deals: [Deal], week: Int, end: Int) -> Outlook {
   // The same week of each earlier quarter, with that quarter's last week.
-  past = List.filled_by(week / 13, quarter => (13 * quarter + week % 13, 13 * quarter + 12))
+  past = List.filled_by(end / 13, i => (week - 13 * (i + 1), end - 13 * (i + 1)))
 
   var lines = List<StageLine>()
   for stage, percent in [15, 35, 60, 85] {
     var closed = 0, seen = 0
-    for (then, end) in past {
-      seen += deals.count(deal => is_expected_at(stage, deal, then))
+    for (then, ended) in past {
+      seen += deals.count(deal => is_expected_at(stage, deal, then, ended))
       closed += deals.count(
-        deal => is_expected_at(stage, deal, then) and is_won_between(deal, then, end)
+        deal => is_expected_at(stage, deal, then, ended) and is_won_between(deal, then, ended)
       )
     }
 
-    open = worth(deals, week, deal => is_expected_at(stage, deal, week))
+    open = worth(deals, week, deal => is_expected_at(stage, deal, week, end))
     history = if seen == 0 { 0 } else { open * closed / seen }
     lines.push(StageLine { open, closed, seen, team: open * percent / 100, history })
   }
 
   unexpected = past.sum(
-    ((then, end)) => worth(
+    ((then, ended)) => worth(
       deals,
-      end,
-      deal => is_won_between(deal, then, end) and not is_expected(deal, then),
+      ended,
+      deal => is_won_between(deal, then, ended) and not is_expected(deal, then, ended),
     )
   )
   latecomers = if past.is_empty() { 0 } else { unexpected / past.size }
-  won = won_by(deals, week)
+  won = won_by(deals, week, end)
   Outlook {
     lines,
     won,
@@ -174,12 +177,12 @@ pub fn outlook_in(deals: [Deal], week: Int) -> Outlook {
 }
 
 // What the quarter had won by this week of it.
-pub fn won_by(deals: [Deal], week: Int) -> Int {
-  worth(deals, week, deal => is_won_between(deal, week - week % 13 - 1, week))
+pub fn won_by(deals: [Deal], week: Int, end: Int) -> Int {
+  worth(deals, week, deal => is_won_between(deal, end - 13, week))
 }
 
-fn is_expected_at(stage: Int, deal: Deal, week: Int) -> Bool {
-  is_expected(deal, week) and Int(entry_in(deal, week).stage) == stage
+fn is_expected_at(stage: Int, deal: Deal, week: Int, end: Int) -> Bool {
+  is_expected(deal, week, end) and Int(entry_in(deal, week).stage) == stage
 }
 
 fn worth(deals: [Deal], week: Int, is_counted: fn(Deal) -> Bool) -> Int {

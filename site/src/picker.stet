@@ -1,10 +1,10 @@
 // The controls that choose two snapshots.
 import widgets/range_slider { Range }
-import ./calendar { Span, Week, day_name, first_week }
+import ./calendar { Span, Week, day_name, week_zero }
 import ./company { newest_week }
 
 pub view SnapshotPicker(span: Span, on.pick: Span) {
-  live first = first_week(span.quarter)
+  live first = week_zero(span.quarter)
   live last = newest_week(span.quarter)
 
   // The slider has to be tied to a var, which follows the span when something else changes that.
@@ -29,14 +29,10 @@ pub view SnapshotPicker(span: Span, on.pick: Span) {
         aria-label="Snapshots"
         low_label="Earlier snapshot, {day_name(span.from)}"
         high_label="Later snapshot, {day_name(span.to)}"
-        min={1}
-        max={@last - @first + 1}
+        min={0}
+        max={@last - @first}
         value={edit @thumbs}
-        on.input={on.pick(Span {
-          ..span,
-          from: @first + @thumbs.low - 1,
-          to: @first + @thumbs.high - 1,
-        })}
+        on.input={on.pick(Span { ..span, from: @first + @thumbs.low, to: @first + @thumbs.high })}
       />
       <ol aria-hidden="true">
         for week in @first..=@last {

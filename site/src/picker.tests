@@ -26,10 +26,10 @@ test "each thumb has its own date at every stop, however it got there" {
   set_time_limit(5m)
   quarter = each(1, 2, 3, 4)
   last = if quarter == 4 { 11 } else { 13 }
-  tab = open_tab("/?from=1&to=1")
+  tab = open_tab("/?from=0&to=0")
   tab.click("Q{quarter} 2026")
-  check_thumbs(tab, quarter, 1, 1)
-  for number in 2..=last {
+  check_thumbs(tab, quarter, 0, 0)
+  for number in 1..=last {
     tab.press_in(later_thumb(), "right")
     check_thumbs(tab, quarter, number - 1, number)
     tab.press_in(earlier_thumb(), "right")
