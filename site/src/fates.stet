@@ -124,8 +124,8 @@ pub fn follow(deal: Deal, position: Size, span: Span) -> Move? {
   // Each detail means what its label says.
   claim if result is some(move) and deal.at(span.to) is some(last) {
     match move.detail {
-      :on_time => last.status is :won(_) and move.postponements == 0
-      :late => last.status is :won(_) and move.postponements > 0
+      :on_time => last.status is :won(won_in) and won_in <= deal.entries[0].due
+      :late => last.status is :won(won_in) and won_in > deal.entries[0].due
       :advanced => move.fate() == :open and Int(last.stage) > Int(move.stage)
       :stalled => move.fate() == :open and Int(last.stage) <= Int(move.stage)
       :next_quarter => last.status is :open and quarter_of(last.due) == span.quarter + 1
@@ -146,16 +146,15 @@ pub fn follow(deal: Deal, position: Size, span: Span) -> Move? {
     :pulled_in
   }
 
-  postponements = deal.postponements(span.to)
   Move {
     deal: position,
     owner: deal.owner,
     origin,
-    detail: detail_of(first, last, span, postponements),
+    detail: detail_of(first, last, span, deal.entries[0].due),
     stage: first.stage,
     before: first.amount,
     after: last.amount,
-    postponements,
+    postponements: deal.postponements(span.to),
   }
 }
 
@@ -170,10 +169,10 @@ fn first_counted(deal: Deal, span: Span) -> Week? {
   none
 }
 
-fn detail_of(first: Standing, last: Standing, span: Span, postponements: Int) -> Detail {
+fn detail_of(first: Standing, last: Standing, span: Span, first_due: Week) -> Detail {
   quarters_late = quarter_of(last.due) - span.quarter
   match last.status {
-    :won(_) => if postponements == 0 { :on_time } else { :late }
+    :won(won_in) => if won_in <= first_due { :on_time } else { :late }
     :lost(:rival) => :rival
     :lost(:price) => :price
     :lost(:no_decision) => :no_decision

@@ -23,7 +23,7 @@ test "the later snapshot decides the fate, whatever came between or afterward" {
 
 test "a deal that came and went between the snapshots is followed too" {
   expect story(deal(3, [entry(5, 9), entry(6, 26)])) == "new 5 > further 6"
-  expect story(deal(3, [entry(5, 9), entry(5, 10)], outcome: :won)) == "new 5 > late 5"
+  expect story(deal(3, [entry(5, 9), entry(5, 10)], outcome: :won)) == "new 5 > on_time 5"
 }
 
 test "a deal from a later quarter is pulled in by a new date, or by an early win" {
@@ -86,4 +86,12 @@ test "from week 0, deals are followed by the chosen quarter, and that day's outc
   expect story(deal(12, [entry(5, 26), entry(5, 25)]), over: over) == "pulled_in 5 > stalled 5"
   expect story(deal(12, [entry(5, 20)], outcome: :won), over: over) == "left out"
   expect story(deal(12, [entry(5, 20)], outcome: :lost(:price)), over: over) == "left out"
+}
+
+test "a win is on time if it came by the date that the deal was opened with" {
+  // Each deal opens before the span, and is won in week 3.
+  (first_due, last_due, detail) =
+    each((3, 3, "on_time"), (3, 9, "on_time"), (9, 2, "on_time"), (2, 2, "late"), (2, 9, "late"))
+  won = deal(1, [entry(5, first_due), entry(5, last_due), entry(5, last_due)], outcome: :won)
+  expect story(won) == "expected 5 > {detail} 5"
 }

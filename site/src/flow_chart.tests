@@ -71,3 +71,11 @@ test "a ribbon has the color of its fate, except that growth keeps its own" {
     expect tab.count(css("g.tone-{tone} > [aria-label^='{ribbon}:']")) == 1
   }
 }
+
+test "a postponed deal that still met its first date was won on time" {
+  tab = open_tab("/?quarter=q1&from=1&to=13")
+  expect tab.texts(css(".details .tone-won"))
+    == ["Won on time $2,085k", "Won after a delay $1,604k"]
+  tab.visit("/?quarter=q2&sink=won&detail=on_time&delays=once")
+  expect tab.is_visible("Osprey Energy")
+}

@@ -73,8 +73,8 @@ fn story_of(deal: Deal, from: Int, to: Int, end: Int) -> Story? {
 
   outcome = if is_closed(deal, to) { deal.outcome } else { none }
   (sink, detail) = match outcome {
-    some(:won) if postponements > 0 => ("Won", "Won after a delay")
-    some(:won) => ("Won", "Won on time")
+    some(:won) if is_closed(deal, deal.entries[0].due) => ("Won", "Won on time")
+    some(:won) => ("Won", "Won after a delay")
     some(:lost(:rival)) => ("Lost", "Lost to a rival")
     some(:lost(:price)) => ("Lost", "Lost on price")
     some(:lost(:no_decision)) => ("Lost", "Buyer went quiet")
