@@ -12,6 +12,7 @@ import ./flow { Part, Sink, Source }
 import ./flow_chart { FlowChart }
 import ./forecast { forecast }
 import ./forecast_chart { ForecastChart }
+import ./other_losses { other_losses }
 import ./picker { SnapshotPicker }
 import ./summary { Summary }
 import ./track_record { TrackRecord }
@@ -33,6 +34,7 @@ view Page(
 ) at "/" {
   live span = @quarter.span(@from, @to)
   live moves = compare(@deals, @span)
+  live left_out = other_losses(@deals, @span)
   live part = Part { source: @source, sink: @sink, detail: @detail }
   live filter = Filter { part: @part, owner: @owner, stage: @stage, delays: @delays }
   live start = week_zero(@quarter.quarter)
@@ -69,6 +71,7 @@ view Page(
     <div class="pair">
       <FlowChart
         moves={@moves}
+        left_out={@left_out}
         span={@span}
         filter={@filter}
         on.pick={apply(@filter.toggle_part(value))}

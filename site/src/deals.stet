@@ -115,6 +115,12 @@ pub fn Deal.was_won(self, since: Int, week: Int) -> Bool {
   @at(week) is some(standing) and standing.status is :won(won_in) and won_in >= since
 }
 
+pub fn Deal.is_lost_by(self, week: Week) -> Bool {
+  claim result == (@outcome is some(:lost(_)) and @last_entered() <= week)
+
+  @at(week)?.status is some(:lost(_))
+}
+
 // What the deal had brought in for the snapshot's quarter, by that week.
 pub fn Deal.won_amount(self, now: Snapshot) -> Dollars {
   spec is_banked = @outcome == :won and first_week(now.quarter) <= @last_entered() <= now.week()

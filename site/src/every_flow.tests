@@ -2,7 +2,7 @@
 // plain model.
 import test_tabs { BrowserTab, css, open_tab }
 import ./company { invent_deals }
-import ./model { Story, end_of, in_percent, in_thousands, stories_of, total, week_of }
+import ./model { Story, end_of, in_percent, in_thousands, sizes_lost, stories_of, total, week_of }
 
 with test_tabs
 
@@ -44,6 +44,18 @@ fn check_flow_chart(tab: BrowserTab, stories: [Story]) {
   for ribbon in ribbons {
     expect tab.count(css(".ribbon[aria-label='{ribbon_name(stories, ribbon)}']")) == 1
   }
+}
+
+// The line under the chart has whatever was lost and isn't under Lost.
+fn check_other_losses(tab: BrowserTab, stories: [Story], lost: [Int]) {
+  (charted_amount, charted_count) = total(stories, ["Lost"])
+  (worth, count) = (in_thousands(lost.sum() - charted_amount), lost.size - charted_count)
+  expect tab.count(css(".left-out")) == min(count, 1)
+  if count == 0 { return }
+  (deals, verb) = if count == 1 { ("deal", "wasn't") } else { ("deals", "weren't") }
+  expect tab.texts(css(".left-out")) == [
+    "Not in this chart: {count} lost {deals}, worth {worth}, that {verb} expected in these weeks.",
+  ]
 }
 
 // The money takes up 64 of the chart's height, and each edge of a ribbon is drawn to 0.01.
@@ -132,7 +144,9 @@ test "the flow and the findings are right for each week, and for each quarter so
     for from in Set.of([0, min(to, 1), max(to - 1, 0)]) {
       tab.visit("/?quarter=q{quarter}&from={from}&to={to}")
       stories = stories_of(deals, week_of(quarter, from), week_of(quarter, to), end_of(quarter))
+      lost = sizes_lost(deals, week_of(quarter, from), week_of(quarter, to))
       check_flow_chart(tab, stories)
+      check_other_losses(tab, stories, lost)
       check_small_charts(tab, stories, [])
       check_findings(tab, stories)
     }

@@ -81,6 +81,7 @@ path { fill: var(--tone); vector-effect: non-scaling-stroke }
 
 .bridge li { display: grid; margin: 0; line-height: 1.3; text-align: right }
 .bridge span { color: var(--muted-foreground); font-size: 0.75rem }
+.left-out { margin-top: 0.75rem; font-size: 0.8rem }
 
 @media (prefers-reduced-motion: no-preference) {
   .node { transition: top 0.3s, height 0.3s }

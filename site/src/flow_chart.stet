@@ -4,9 +4,16 @@ import ./fates { Move }
 import ./filters { Filter }
 import ./flow { Part, Sink, Source }
 import ./flow_layout { Bar, Ribbon, lay_out }
+import ./other_losses { OtherLosses }
 import ./words { thousands }
 
-pub view FlowChart(moves: List<Move>, span: Span, filter: Filter, on.pick: Part) {
+pub view FlowChart(
+  moves: List<Move>,
+  left_out: OtherLosses,
+  span: Span,
+  filter: Filter,
+  on.pick: Part,
+) {
   live chart = lay_out(moves)
 
   <section class="panel">
@@ -41,6 +48,7 @@ pub view FlowChart(moves: List<Move>, span: Span, filter: Filter, on.pick: Part)
       <Column class="details" bars={@chart.details} chosen={filter.part} on.pick={on.pick(value)}/>
     </div>
     <Bridge moves={moves}/>
+    if left_out.deals > 0 { <p class="left-out muted">{footnote(left_out)}</p> }
   </section>
 }
 
@@ -143,6 +151,12 @@ view Bridge(moves: List<Move>) {
 
 view Term(sign: Str, amount: Int, label: Str) {
   <li><b>"{sign}{thousands(amount)} "</b><span>{label}</span></li>
+}
+
+fn footnote(losses: OtherLosses) -> Text {
+  deals = losses.deals.with_noun("lost deal", "lost deals")
+  verb = if losses.deals == 1 { "wasn't" } else { "weren't" }
+  "Not in this chart: {deals}, worth {thousands(losses.amount)}, that {verb} expected in these weeks."
 }
 
 // Growth keeps its own color all the way, so that it's never mistaken for a deal.

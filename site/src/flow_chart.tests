@@ -79,3 +79,23 @@ test "a postponed deal that still met its first date was won on time" {
   tab.visit("/?quarter=q2&sink=won&detail=on_time&delays=once")
   expect tab.is_visible("Osprey Energy")
 }
+
+test "a line under the chart gives the losses that it leaves out, whatever has been clicked" {
+  line = "Not in this chart: 14 lost deals, worth $898k, that weren't expected in these weeks."
+  tab = open_tab("/")
+  expect tab.is_visible(line)
+  for target in [css("[aria-label^='Marcus Bell:']"), css(".sinks .tone-won")] {
+    tab.click(target)
+    expect tab.is_visible(line)
+  }
+
+  tab.visit("/?quarter=q1&from=0")
+  expect tab.has_text(css(".left-out"), ": 20 lost deals, worth $1,055k,")
+  tab.type("To", "Jan 2")
+  expect tab.count(css(".left-out")) == 0
+}
+
+test "the line is in the singular for one deal" {
+  expect footnote(OtherLosses { deals: 1, amount: 40_000 })
+    == "Not in this chart: 1 lost deal, worth $40k, that wasn't expected in these weeks."
+}

@@ -105,6 +105,12 @@ fn story_of(deal: Deal, from: Int, to: Int, end: Int) -> Story? {
   }
 }
 
+// The final size of each deal that was lost between the two weeks, whether or not it's followed.
+pub fn sizes_lost(deals: [Deal], from: Int, to: Int) -> List<Int> {
+  closed = deals.filter(deal => is_closed(deal, to) and not is_closed(deal, from))
+  closed.filter(deal => deal.outcome != :won).map(deal => entry_in(deal, to).amount)
+}
+
 // How much of the deal's money has every one of these labels.
 pub fn Story.money(self, labels: [Text]) -> Int {
   groups: List<Text> = [@owner, @stage, delays[min(@postponements, 3)]]
