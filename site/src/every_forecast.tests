@@ -114,8 +114,9 @@ fn check_track_record(tab: BrowserTab, deals: [Deal], week: Int, end: Int) {
   for back in [13, 26, 39] {
     (then, ended) = (week - back, end - back)
     (made, won) = (outlook_in(deals, then, ended), won_by(deals, ended, ended))
+    mark = if ended / 13 < 2 { " little history" } else { "" }
     lines += [
-      "Q{ended % 52 / 13 + 1} {2025 + ended / 52}",
+      "Q{ended % 52 / 13 + 1} {2025 + ended / 52}{mark}",
       "Team {verdict(made.team, won)}",
       "History {verdict(made.history, won)}",
       "Won {in_brief(won)}",

@@ -20,7 +20,10 @@ pub view TrackRecord(deals: List<Deal>, now: Snapshot) {
     </header>
     for trial in @trials {
       <div class="trial">
-        <h3>{quarter_name(trial.quarter)}</h3>
+        <h3>
+          {quarter_name(trial.quarter)}
+          if trial.had_little_history() { " " <span class="badge">"little history"</span> }
+        </h3>
         <Line
           class="tone-team"
           label="Team"

@@ -12,5 +12,11 @@ test "earlier forecasts are set against how their quarters ended" with test_tabs
   // Its $3.84M is set against the longest bar's $6.01M.
   expect tab.attribute(css("header + .trial .tone-won .bar"), "style") == "width: 63.9%;"
   tab.click("Q1 2026")
-  expect tab.texts(css(".trial h3")) == ["Q4 2025", "Q3 2025", "Q2 2025"]
+  expect tab.texts(css(".trial h3")) == ["Q4 2025", "Q3 2025", "Q2 2025 little history"]
+}
+
+test "a quarter that had little history is marked, and keeps its figures" with test_tabs {
+  tab = open_tab("/?quarter=q1&from=1")
+  expect tab.texts(css(".trial h3")) == ["Q4 2025", "Q3 2025", "Q2 2025 little history"]
+  expect tab.texts(css(".trial:last-child .tone-history")) == ["History $1.75M 50% low"]
 }

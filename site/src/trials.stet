@@ -7,6 +7,9 @@ const quarters_shown = 3
 
 pub data Trial { key quarter: Quarter, by_team: Int, by_history: Int, won: Int }
 
+// Quarters are counted from 0, so a quarter's number is how many its forecast could learn from.
+pub fn Trial.had_little_history(self) -> Bool { @quarter < 2 }
+
 pub fn trials_before(deals: [Deal], now: Snapshot) -> List<Trial> {
   // They're the last three quarters that had ended by then, with the newest first.
   claim result.size == min(now.quarter, 3)
