@@ -38,3 +38,16 @@ test "the axes and the dots are on the lines' scale" {
   expect tab.attribute(css(".day", text: "Nov 13"), "style") == "left: 53.8%;"
   expect tab.attribute(css("[aria-label^='Nov 13:'] .tone-team"), "style") == "top: 12.51%;"
 }
+
+// May's dates are the widest.
+test "the dates under the chart stay apart, on a phone too" {
+  tab = open_tab("/?quarter=q2")
+  for width in [320, 390, 448, 1280] {
+    tab.resize(width, 800)
+    boxes = tab.texts(css(".day")).map(day => tab.bounding_box(css(".day", text: day)))
+    expect boxes.size >= 4
+    for i in 1..boxes.size {
+      expect boxes[i - 1].x + boxes[i - 1].width + 4.0 <= boxes[i].x
+    }
+  }
+}
