@@ -34,3 +34,7 @@ polyline { fill: none; stroke: var(--tone); stroke-width: 2.5px; vector-effect: 
   translate: -50% -50%;
   background: var(--tone);
 }
+
+@media (width < 28rem) {
+  .day.minor { display: none }
+}

@@ -50,7 +50,9 @@ pub view ForecastChart(forecasts: List<Forecast>, span: Span, target: Int) {
       <div class="target" style.top="{down(target, @ceiling)}%"></div>
       for number in 1..=weeks_in_quarter by 2 {
         tick = Snapshot { quarter: span.quarter, number }
-        <span class="day" style.left="{across(tick)}%">{tick.day_name()}</span>
+        <span class="day" class.minor={number % 4 == 3} style.left="{across(tick)}%">
+          {tick.day_name()}
+        </span>
       }
       <svg viewBox="0 0 100 100" preserveAspectRatio="none" aria-hidden="true">
         for series in Series.all {
