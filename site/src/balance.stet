@@ -3,6 +3,7 @@ import ./calendar { Span, Week, quarter_of }
 import ./deals { Deal }
 import ./fates { Detail, Fate, Move, compare, follow, is_followed, moves_of }
 import ./flow { Part, Sink, Source, money, sink_of, source_of }
+import ./forecast { forecast }
 
 // A deal arrives at its old size and ends at its new one, and the difference is shown by itself.
 pub proof fn resizing_is_separate(move: Move, other: Fate) {
@@ -92,6 +93,17 @@ pub proof fn chart_matches_snapshots(deals: [Deal], span: Span) {
   claim matches_snapshots(compare(deals, span), deals, span)
 
   moves_match_snapshots(deals, span)
+}
+
+// From week 0, the chart's Won is all that the quarter had won, as the top of the page gives it.
+pub proof fn week_zero_misses_no_win(deals: [Deal], span: Span) {
+  require span.earlier().number == 0
+
+  spec charted = money(Part { sink: :won }, compare(deals, span))
+  claim charted == deals.sum(deal => deal.won_amount(span.later()))
+  claim charted == forecast(deals, span.later()).won
+
+  chart_matches_snapshots(deals, span)
 }
 
 spec fn matches_snapshots(moves: [Move], deals: [Deal], span: Span) -> Bool {

@@ -16,14 +16,14 @@ pub fn quarter_of(week: Week) -> Quarter {
   week / weeks_in_quarter
 }
 
-pub fn first_week(quarter: Quarter) -> Week {
-  claim quarter_of(result) == quarter and result % 13 == 0
+pub fn first_week(quarter: Quarter) -> Int {
+  claim result == 13 * quarter
 
   quarter * weeks_in_quarter
 }
 
-pub fn last_week(quarter: Quarter) -> Week {
-  claim quarter_of(result) == quarter and result % 13 == 12
+pub fn last_week(quarter: Quarter) -> Int {
+  claim result == 13 * quarter + 12
 
   first_week(quarter) + weeks_in_quarter - 1
 }
@@ -50,7 +50,11 @@ pub fn snapshot_of(quarter: Quarter, week: Week) -> Snapshot {
   Snapshot { quarter, number: week - week_zero(quarter) }
 }
 
-pub fn end_of(quarter: Quarter) -> Snapshot { snapshot_of(quarter, last_week(quarter)) }
+pub fn end_of(quarter: Quarter) -> Snapshot {
+  claim result.quarter == quarter and result.week() == last_week(quarter)
+
+  Snapshot { quarter, number: weeks_in_quarter }
+}
 
 // The snapshot that's as far into `quarter` as `now` is into its own.
 pub fn same_week_in(quarter: Quarter, now: Snapshot) -> Snapshot {

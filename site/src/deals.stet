@@ -39,7 +39,7 @@ pub data Deal {
 // The week of the last entry, and so of any outcome.
 pub spec fn Deal.last_entered(self) -> Int { @opened + @entries.size - 1 }
 
-pub type Status = open | won(week: Week) | lost(LossReason)
+pub type Status = open | won(week: Int) | lost(LossReason)
 
 // A deal as one snapshot shows it.
 pub data Standing { stage: Stage, amount: Dollars, due: Week, status: Status }

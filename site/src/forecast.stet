@@ -62,6 +62,7 @@ pub fn Forecast.by_history(self) -> Int {
 
 pub fn forecast(deals: [Deal], now: Snapshot) -> Forecast {
   claim result.snapshot == now
+  claim if now.number == 0 { result.won == 0 }
 
   // Each expected dollar is given the odds of just one stage.
   claim result.stages.sum(row => row.open) == deals.sum(deal => deal.expected_amount(now))
