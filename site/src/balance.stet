@@ -103,6 +103,7 @@ pub proof fn week_zero_misses_no_win(deals: [Deal], span: Span) {
   claim charted == deals.sum(deal => deal.won_amount(span.later()))
   claim charted == forecast(deals, span.later()).won
 
+  // Won is the difference between the two snapshots, and week 0 has won nothing.
   chart_matches_snapshots(deals, span)
 }
 
