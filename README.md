@@ -13,7 +13,8 @@ It's written in Stet, whose pages are experimental, and it has only been tried i
 
 ## Using it
 
-- **Pick a quarter and two Fridays** at the top. Drag a thumb to watch the money move.
+- **Pick a quarter and two Fridays** at the top. Drag a thumb to watch the money move. To review a
+  whole quarter, start from the first date that's offered, which is its week 0.
 - **Click a ribbon or a label** in the flow chart to filter the charts of salespeople, stages and
   postponements, and the list of deals. Click a bar in those charts to narrow it further. A second
   click undoes either.
@@ -25,6 +26,10 @@ It's written in Stet, whose pages are experimental, and it has only been tried i
 On a narrow screen, the list of deals has fewer columns, and the flow chart has no third one.
 
 The dates and the selection are in the address, so a link shows someone else the same thing.
+A link gets week 0 only if it says 0. One such as `?to=3` or `?from=-4` starts from week 1.
+
+A screen reader hears each thumb's date in its name. Its value is the week's number in the quarter,
+since Stet's slider can't give a value in words.
 
 ## What its words mean
 
@@ -67,9 +72,10 @@ The dates and the selection are in the address, so a link shows someone else the
 
 ## What's proved
 
-These hold for any deals and any two snapshots of a quarter, and not just the invented ones. They're
-about calls that return, so a sum too large for 64 bits would be a panic and not a wrong answer.
-Each proof stops at the values that a view is given, and none says what's drawn.
+These hold for any deals and any two snapshots of a quarter, including its week 0, and not just the
+invented ones. They're about calls that return, so a sum too large for 64 bits would be a panic and
+not a wrong answer. Each proof stops at the values that a view is given, and none says what's
+drawn.
 
 - **A snapshot shows a deal as it stood that week:** its size, stage and close date, and its own
   outcome once that has come. "Expected", "won" and "postponed" are tied to the deal's entries too,
@@ -84,6 +90,10 @@ Each proof stops at the values that a view is given, and none says what's drawn.
   bars', and the third column adds up to each fate. Every bar of the first two columns matches a
   total that's worked out straight from the deals' snapshots, and the layout leaves out no ribbon
   that has money (`balance.stet`, `flow_layout.stet`).
+- **From week 0, Won is exactly what the quarter had won** by the second snapshot (`balance.stet`).
+- **Each loss is counted once.** A deal that was lost between the snapshots is under Lost or in the
+  line below the chart, and never both. Together they have all of those deals, at their final sizes,
+  and no others (`other_losses.stet`).
 - **The small charts add up to what was clicked,** in money and in deals, leaving aside any click in
   that chart itself. Each bar has just its own deals, and its colored pieces add up to it
   (`filters.stet`, `subtotals.stet`).
@@ -110,22 +120,27 @@ Each proof stops at the values that a view is given, and none says what's drawn.
   only tried on the invented deals, so one that hid amounts smaller than any of theirs would pass.
 - The numbers that were chosen for the team's odds and the targets, the labels, the findings'
   sentences, the wording and other lines of a deal's history, and how money and dates are written.
+- Which quarters are marked "little history", and the wording of the line under the chart.
+- That the dates in a deal's history have their years and are clear of the "Quarter ends" line, for
+  a sample of the often-postponed and the pushed-out deals (`every_history.tests`).
+- That each thumb's name has its date. No real screen reader has been tried.
 - That the layout's ribbons are drawn and cover their bars, and where everything else is placed.
 - That Tab reaches every tooltip, and that a deal's history closes when Back changes the list.
 
 `model.tests` is a plain second version of the rules, which calls none of the page's code. In each of
 the four quarters, `every_flow.tests` and `every_forecast.tests` compare the page with it: every
-week's forecasts, the flow for each week and for each quarter so far, and for one pair of dates, the
-small charts and every row behind each ribbon. Other pairs of dates aren't all read back. The other
-page tests have fixed figures, so changing the invented deals means working those out again.
+week's forecasts, the flow for each week and from weeks 0 and 1 to each Friday, and for one pair of
+dates, the small charts and every row behind each ribbon. Other pairs of dates aren't all read back.
+The other page tests have fixed figures, so changing the invented deals means working those out
+again.
 
 Nothing proves that a forecast is right, which is why the page shows each one's record.
 
 ## The code
 
-It's in site/src. The rules are in `calendar`, `deals`, `fates`, `flow`, `filters`, `deal_rows`,
-`findings`, `diary`, `close_rates`, `latecomers`, `forecast` and `trials`, which is a good order to
-read them in. `company` invents the deals, and `app` puts the views together.
+It's in site/src. The rules are in `calendar`, `deals`, `fates`, `flow`, `other_losses`, `filters`,
+`deal_rows`, `findings`, `diary`, `close_rates`, `latecomers`, `forecast` and `trials`, which is a
+good order to read them in. `company` invents the deals, and `app` puts the views together.
 
 The page uses Stet's look, data table, range slider, tabs, sheet, tooltips and icons. There's no part
 for charts, so those are drawn by hand. Ribbons have their own caption in place of a tooltip, which
