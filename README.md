@@ -18,15 +18,21 @@ It's written in Stet, whose pages are experimental, and it has only been tried i
 - **Click a ribbon or a label** in the flow chart to filter the charts of salespeople, stages and
   postponements, and the list of deals. Click a bar in those charts to narrow it further. A second
   click undoes either.
-- **Click a deal** to see its history, and every date that it was promised for. A date there has its
-  year unless that's the chosen quarter's.
+- **See what moved the forecast** in the waterfall above the list of deals, with each salesperson's
+  effect beside it. Its switch chooses the team's figure or history's forecast, for the list's
+  "Effect" column too. "Clear", the dates and the quarter leave the switch alone. Clicking one of
+  the first eight steps or a salesperson is the same as clicking it in the charts above, where
+  Changed stage is Still expected.
+- **Click a deal** to see its steps and its effect, its history, and every date that it was promised
+  for. A date there has its year unless that's the chosen quarter's.
 - **Scroll down to the forecast** for the team's figure against history's, how each did in earlier
   quarters, and the arithmetic. It always covers the whole team, whatever has been clicked.
 
 On a narrow screen, the list of deals has fewer columns, and the flow chart has no third one.
 
-The dates and the selection are in the address, so a link shows someone else the same thing.
-A link gets week 0 only if it says 0. One such as `?to=3` or `?from=-4` starts from week 1.
+The dates, the selection and the switch (`explain=history`) are in the address, so a link shows
+someone else the same thing. A link gets week 0 only if it says 0. One such as `?to=3` or `?from=-4`
+starts from week 1.
 
 A screen reader hears each thumb's date in its name. Its value is the week's number in the quarter,
 since Stet's slider can't give a value in words.
@@ -62,13 +68,44 @@ since Stet's slider can't give a value in words.
   each stage.
 - **History's forecast** replaces those odds with real ones: of the deals that were expected at that
   stage in the same week of earlier quarters, the share that was won by that quarter's end. A stage
-  with no history counts for nothing. It adds the average that those quarters later won from deals
-  that weren't yet expected, since it ran low without them. The team's figure has no such allowance.
+  with no history counts for nothing, and reads "History –". It adds the average that those quarters
+  later won from deals that weren't yet expected, since it ran low without them. The team's figure
+  has no such allowance.
 - A **forecast in week 0** learns from week 0 of every earlier quarter, including the one that ends
   that day. Q1 2025's week 0 is before the records, so it has no deals, and all of that quarter's
   wins are latecomers.
 - The track record marks a quarter **little history** if its forecast had fewer than two earlier
   quarters to learn from.
+
+## What moved the forecast
+
+A size's **worth** at a stage is that size times the stage's odds, rounded down to a dollar. The odds
+are the team's, or history's close rates as of the first Friday. With no history, it's worth nothing.
+Each followed deal adds to these eight **steps**, by its fate in the flow chart, and its **effect**
+is their sum. Worth is at the deal's starting stage, unless another is named.
+
+| Step | What a deal adds |
+|-|-|
+| New deals, Pulled in | Its starting size's worth |
+| Grew, Shrank | Its final size's worth, less its starting size's |
+| Won | Its final size, less that size's worth |
+| Changed stage | If it's still expected, its final size's worth at its final stage, less that size's worth |
+| Pushed out, Lost | Minus its final size's worth |
+
+- History has two more steps, which belong to no deal. **Close rates changed** is the second Friday's
+  expected money at that Friday's rates, less the same money at the first Friday's, each rounded down
+  stage by stage. **Usual latecomers** is the change in the allowance.
+- **Rounding** is what's left over, since a forecast rounds each stage and a step rounds each deal.
+  Its line is left out at $0. The first figure, the steps and Rounding must add up exactly to the
+  second figure, and Rounding must be at most a dollar for each followed deal, either way.
+- Choosing a salesperson, a stage or a number of postponements narrows the eight steps to those
+  deals, and **All other deals** follows with the rest. The other amounts stay the whole team's.
+  Choosing part of the flow chart changes no amount in the panel.
+- The salespeople are lowest first, with ties in order of name. A stage or postponements narrow
+  their chart, and a salesperson doesn't.
+- In the list of deals, **Effect** is the deal's whole effect, whatever has been clicked. So the
+  total in its heading, which ignores the search and the page, needn't match the step that was
+  clicked: the deals under Lost bring their resizing too.
 
 ## What's proved
 
