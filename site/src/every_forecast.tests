@@ -90,8 +90,12 @@ fn check_workings(tab: BrowserTab, deals: [Deal], week: Int, end: Int) {
   made = outlook_in(deals, week, end)
   expect tab.has_text(css(".workings hgroup"), "week {week + 13 - end} of the {end / 13} earlier")
   expect read_column(tab, 2) == in_dollars(made.lines.map(line => line.open))
-  expect tab.texts(css(".odds .tone-history"))
-    == made.lines.map(line => "History {in_percent(line.closed, line.seen)}")
+  expect tab.texts(css(".odds .tone-history")) == made.lines.map(line => if line.seen > 0 {
+    "History {in_percent(line.closed, line.seen)}"
+  } else {
+    "History –"
+  })
+
   expect read_column(tab, 4) == made.lines.map(line => if line.seen > 0 {
     "{line.closed} of {line.seen}"
   } else {

@@ -96,7 +96,7 @@ view Odds(team_percent: Int, rate: CloseRate) {
     <p class="tone-team"><span style.width="{team_percent}%"></span>"Team {team_percent}%"</p>
     <p class="tone-history">
       <span style.width="{rate.applied_to(100)}%"></span>
-      "History {percent(rate.won, rate.seen)}"
+      if rate.seen == 0 { "History –" } else { "History {percent(rate.won, rate.seen)}" }
     </p>
   </div>
 }

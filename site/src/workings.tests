@@ -32,3 +32,13 @@ test "each stage's odds are drawn to scale" {
   expect tab.attribute(css("tr:nth-child(4) .tone-team span"), "style") == "width: 85%;"
   expect tab.attribute(css("tr:nth-child(4) .tone-history span"), "style") == "width: 46%;"
 }
+
+test "a stage with no history has a dash, and one whose deals all failed has 0%" {
+  tab = open_tab("/?quarter=q1&from=0&to=13")
+  tab.click("As of Mar 27")
+  expect tab.texts(css(".odds .tone-history"))
+    == ["History –", "History –", "History –", "History –"]
+  tab.click("Q4 2026")
+  expect tab.texts(css(".odds .tone-history"))
+    == ["History 0%", "History 0%", "History 2%", "History 20%"]
+}
