@@ -23,7 +23,8 @@ pub fn move(
   origin: Origin = :expected,
   owner: Owner = :amara,
   stage: Stage = :demo,
+  final_stage: Stage = :demo,
   postponements: Int = 0,
 ) -> Move {
-  Move { deal: 0, owner, origin, detail, stage, before, after, postponements }
+  Move { deal: 0, owner, origin, detail, stage, final_stage, before, after, postponements }
 }

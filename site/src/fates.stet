@@ -21,13 +21,15 @@ pub table Detail | fate: Fate | label: Str {
 }
 
 // What happened to one deal, which is named by its position in the list of deals. `stage` and
-// `before` are from the first snapshot of the span that has the deal, and `after` is from the last.
+// `before` are from the first snapshot of the span that has the deal, and `final_stage` and `after`
+// are from the last.
 pub data Move {
   deal: Size,
   owner: Owner,
   origin: Origin,
   detail: Detail,
   stage: Stage,
+  final_stage: Stage,
   before: Dollars,
   after: Dollars,
   postponements: Int,
@@ -77,11 +79,12 @@ pub fn compare(deals: [Deal], span: Span) -> List<Move> {
 pub fn follow(deal: Deal, position: Size, span: Span) -> Move? {
   claim (result is not none) == is_followed(deal, span)
 
-  // The fate and the final size are those that the later snapshot shows.
+  // The fate, the final size and the final stage are those that the later snapshot shows.
   claim if result is some(move) {
     deal.at(span.to) is some(last)
       and move.deal == position
       and move.after == last.amount
+      and move.final_stage == last.stage
       and match move.fate() {
         :won => deal.was_won(span.from + 1, span.to)
         :lost => last.status is :lost(_)
@@ -152,6 +155,7 @@ pub fn follow(deal: Deal, position: Size, span: Span) -> Move? {
     origin,
     detail: detail_of(first, last, span, deal.entries[0].due),
     stage: first.stage,
+    final_stage: last.stage,
     before: first.amount,
     after: last.amount,
     postponements: deal.postponements(span.to),

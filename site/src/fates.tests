@@ -73,6 +73,7 @@ test "a deal that joins twice still starts with its size and stage in the earlie
     origin: :pulled_in,
     detail: :advanced,
     stage: :discovery,
+    final_stage: :demo,
     before: 5,
     after: 8,
     postponements: 1,

@@ -6,6 +6,11 @@ import ./deals { Deal, Stage, won_total }
 import ./hindsight { known_by, sums_ignore_the_future }
 import ./latecomers { latecomer_money }
 
+pub table Forecaster | label: Str {
+  team | "The team’s figure"
+  history | "History’s forecast"
+}
+
 // `open` is the money that's expected at this stage.
 pub data StageForecast { key stage: Stage, open: Int, rate: CloseRate } where open >= 0
 
