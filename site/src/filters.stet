@@ -71,6 +71,13 @@ pub data Filter {
   delays: Delays? = none,
 }
 
+// Says whether the deal passes the small charts, whatever part of the flow chart is chosen.
+pub fn Filter.keeps(self, move: Move) -> Bool {
+  (@owner is none or @owner == move.owner)
+    and (@stage is none or @stage == move.stage)
+    and (@delays is none or @delays == delays_of(move.postponements))
+}
+
 pub fn Filter.share(self, move: Move) -> Int {
   // A deal counts if it's in every bar that has been clicked.
   spec is_chosen = every group: Group {
@@ -82,10 +89,7 @@ pub fn Filter.share(self, move: Move) -> Int {
   prove if @owner is some(owner) { @has(:owner(owner)) }
   prove if @stage is some(stage) { @has(:stage(stage)) }
   prove if @delays is some(delays) { @has(:delays(delays)) }
-  is_kept = (@owner is none or @owner == move.owner)
-    and (@stage is none or @stage == move.stage)
-    and (@delays is none or @delays == delays_of(move.postponements))
-  if is_kept { @part.share(move) } else { 0 }
+  if @keeps(move) { @part.share(move) } else { 0 }
 }
 
 // The claims about the small charts and the list of deals are in terms of these sums.
@@ -144,6 +148,11 @@ pub fn Filter.has(self, group: Group) -> Bool {
   }
 }
 
+// The bars that have been clicked.
+pub fn Filter.groups(self) -> List<Group> {
+  (owner_groups + stage_groups + delay_groups).filter(group => @has(group))
+}
+
 pub fn Filter.toggle_group(self, group: Group) -> Filter {
   claim result.has(group) != @has(group) and result.part == @part
   claim every other: Group {
@@ -174,9 +183,7 @@ pub fn Filter.describe(self, moves: [Move]) -> Text {
     "{words.thousands(@total(moves))} in {words.deal_count(count)}"
   }
 
-  for group in owner_groups + stage_groups + delay_groups {
-    if @has(group) { text.add(" · {group.phrase()}") }
-  }
+  for group in @groups() { text.add(" · {group.phrase()}") }
 
   text
 }

@@ -65,6 +65,13 @@ pub fn Forecast.by_history(self) -> Int {
   @won + @stages.sum(row => row.by_history()) + @latecomers()
 }
 
+pub fn Forecast.figure(self, forecaster: Forecaster) -> Int {
+  match forecaster {
+    :team => @by_team()
+    :history => @by_history()
+  }
+}
+
 pub fn forecast(deals: [Deal], now: Snapshot) -> Forecast {
   claim result.snapshot == now
   claim if now.number == 0 { result.won == 0 }
