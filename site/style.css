@@ -12,13 +12,13 @@
 
 /* Each of these classes sets the color that the marks inside it are drawn in. */
 .tone-won { --tone: light-dark(#14866d, #3dbf9f) }
-.tone-open { --tone: light-dark(#3b7cc4, #6aa8ea) }
+.tone-open, .tone-changed_stage { --tone: light-dark(#3b7cc4, #6aa8ea) }
 .tone-pushed { --tone: light-dark(#d98a12, #efae45) }
 .tone-lost { --tone: light-dark(#c9453b, #ee756b) }
 .tone-shrank { --tone: light-dark(#8c7a6b, #b3a293) }
 .tone-grew { --tone: light-dark(#86a632, #b1cf5e) }
 .tone-team { --tone: light-dark(#8a4fc7, #bb90ec) }
-.tone-history { --tone: light-dark(#1f2a37, #e8e4dc) }
+.tone-history, .tone-close_rates, .tone-latecomers { --tone: light-dark(#1f2a37, #e8e4dc) }
 
 html, body { background: var(--paper) }
 html { scroll-padding-top: 4.5rem }

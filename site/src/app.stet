@@ -10,12 +10,13 @@ import ./filters { Delays, Filter }
 import ./finding_cards { FindingCards }
 import ./flow { Part, Sink, Source }
 import ./flow_chart { FlowChart }
-import ./forecast { forecast }
+import ./forecast { Forecaster, forecast }
 import ./forecast_chart { ForecastChart }
 import ./other_losses { other_losses }
 import ./picker { SnapshotPicker }
 import ./summary { Summary }
 import ./track_record { TrackRecord }
+import ./waterfall_chart { WaterfallChart }
 import ./workings { Workings }
 
 live deals = invent_deals()
@@ -31,6 +32,7 @@ view Page(
   edit owner: Owner? = none,
   edit stage: Stage? = none,
   edit delays: Delays? = none,
+  edit explain: Forecaster = :team,
 ) at "/" {
   live span = @quarter.span(@from, @to)
   live moves = compare(@deals, @span)
@@ -79,6 +81,13 @@ view Page(
       <Breakdown moves={@moves} filter={@filter} on.filter={apply(value)}/>
     </div>
     <FindingCards moves={@moves} filter={@filter} on.filter={apply(value)}/>
+    <WaterfallChart
+      forecaster={edit @explain}
+      then={@then}
+      now={@now}
+      moves={@moves}
+      filter={@filter}
+    />
     <DealTable deals={@deals} moves={@moves} span={@span} filter={@filter}/>
     <div class="pair">
       <ForecastChart forecasts={@forecasts} span={@span} target={@quarter.target}/>

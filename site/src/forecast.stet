@@ -7,8 +7,8 @@ import ./hindsight { known_by, sums_ignore_the_future }
 import ./latecomers { latecomer_money }
 
 pub table Forecaster | label: Str {
-  team | "The team’s figure"
-  history | "History’s forecast"
+  team               | "The team’s figure"
+  history            | "History’s forecast"
 }
 
 // `open` is the money that's expected at this stage.

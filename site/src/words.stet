@@ -2,6 +2,12 @@
 
 pub fn dollars(amount: Int) -> Text { "${amount.with_commas()}" }
 
+// As in "+$97,200" or "−$48".
+pub fn signed_dollars(change: Int) -> Text {
+  sign = if change > 0 { "+" } else if change < 0 { "−" } else { "" }
+  "{sign}{dollars(change.abs())}"
+}
+
 // As in "$1,240k". Deals come in whole thousands, so for them and their totals this is exact.
 pub fn thousands(amount: Int) -> Text {
   require amount >= 0
@@ -35,6 +41,7 @@ pub fn deal_count(count: Int) -> Text { count.with_noun("deal", "deals") }
 
 fn rounded(amount: Int, unit: Int) -> Int { (amount + unit / 2) / unit }
 
+expect [97_200, 0, -48].map(signed_dollars) == ["+$97,200", "$0", "−$48"]
 expect thousands(0) == "$0" and thousands(1_240_000) == "$1,240k"
 expect roughly(400) == "$400" and roughly(999_499) == "$999k"
 expect roughly(999_500) == "$1.00M" and roughly(4_045_000) == "$4.05M"

@@ -1,0 +1,37 @@
+#moved { --label: 8rem; --amount: 5rem; --row: 1.75rem }
+
+h3 {
+  margin-bottom: 0.2rem;
+  color: var(--muted-foreground);
+  font-size: 0.7rem;
+  font-weight: 600;
+  letter-spacing: 0.06em;
+  line-height: 1.5;
+  text-transform: uppercase;
+}
+
+ol { display: grid; grid-auto-rows: minmax(var(--row), 1fr); margin: 0; padding: 0; font-size: 0.8rem; line-height: 1.15 }
+li { display: grid; grid-template-columns: var(--label) var(--amount) 1fr; align-items: center; margin: 0; box-shadow: 0 1px var(--secondary) }
+b { text-align: right; white-space: nowrap }
+
+.lane { position: relative; align-self: stretch; margin-left: 0.75rem }
+.bar { position: absolute; top: calc(50% - 0.5rem); height: 1rem; background: var(--tone) }
+
+/* A line runs from where one bar ends to where the next begins. */
+.joint { position: absolute; top: calc(50% - 0.5rem); height: calc(100% + 1rem); margin-left: -0.5px; border-left: 1px solid var(--input) }
+li:last-child .joint { display: none }
+
+/* The two figures' bars have a break in them, since they don't start at $0. */
+.figure { font-weight: 700 }
+.figure .bar { background: linear-gradient(110deg, var(--tone) 8px, transparent 8.5px 11.5px, var(--tone) 12px) }
+
+.notes { display: flex; flex-wrap: wrap; gap: 0.25rem 0.75rem; margin-top: 0.5rem; font-size: 0.8rem }
+.rounding { display: flex; justify-content: space-between; width: calc(var(--label) + var(--amount)) }
+
+@media (prefers-reduced-motion: no-preference) {
+  .bar, .joint { transition: left 0.3s, right 0.3s }
+}
+
+@media (width < 30rem) {
+  #moved { --label: 5.9rem; --amount: 4.7rem; --row: 2.25rem }
+}

@@ -1,0 +1,110 @@
+// Draws what moved the forecast. The waterfall runs down the page, so that it fits a phone.
+import ./fates { Move }
+import ./filters { Filter }
+import ./forecast { Forecast, Forecaster }
+import ./waterfall { Waterfall, waterfall }
+import ./words { dollars, signed_dollars }
+
+pub view WaterfallChart(
+  edit forecaster: Forecaster,
+  then: Forecast,
+  now: Forecast,
+  moves: List<Move>,
+  filter: Filter,
+) {
+  live made = waterfall(@forecaster, then, now, moves, filter)
+  live levels = levels_of(@made)
+  live scale = scale_around(@levels)
+
+  <section class="panel" id="moved">
+    <header>
+      <hgroup>
+        <h2>"What moved the forecast"</h2>
+        <p>"Each deal counts at its stage’s odds, so a win adds only what wasn’t counted on."</p>
+      </hgroup>
+      <div class="segmented" role="group" aria-label="Forecast to explain">
+        for choice in Forecaster.all {
+          <button aria-pressed={choice == @forecaster} on.click={@forecaster = choice}>
+            {choice.label}
+          </button>
+        }
+      </div>
+    </header>
+    <div class="waterfall">
+      <h3>{title("Steps", filter)}</h3>
+      <ol aria-label="{@forecaster.label}, step by step">
+        <End made={then} forecaster={@forecaster} amount={@made.first} scale={@scale}/>
+        for i, line in @made.lines {
+          <li class="tone-{line.step.name}">
+            <Row
+              label={line.step.label}
+              amount={signed_dollars(line.amount)}
+              from={@levels[i]}
+              to={@levels[i + 1]}
+              scale={@scale}
+            />
+          </li>
+        }
+        <End made={now} forecaster={@forecaster} amount={@made.second} scale={@scale}/>
+      </ol>
+      <div class="notes muted">
+        if @made.rounding != 0 {
+          <p class="rounding">
+            <span>"Rounding "</span><span>{signed_dollars(@made.rounding)}</span>
+          </p>
+        }
+        <p aria-hidden="true">"The scale doesn’t start at $0."</p>
+      </div>
+    </div>
+  </section>
+}
+
+view End(made: Forecast, forecaster: Forecaster, amount: Int, scale: Scale) {
+  <li class="figure tone-{forecaster.name}">
+    <Row
+      label="On {made.snapshot.day_name()}"
+      amount={dollars(amount)}
+      from={scale.low}
+      to={amount}
+      scale={scale}
+    />
+  </li>
+}
+
+view Row(label: Str, amount: Str, from: Int, to: Int, scale: Scale) {
+  <span class="label">"{label} "</span>
+  <b>{amount}</b>
+  <span class="lane">
+    <span
+      class="bar"
+      style.left="{scale.across(min(from, to))}%"
+      style.right="{(100.0 - scale.across(max(from, to))).round_to(2)}%"
+    ></span>
+    <span class="joint" style.left="{scale.across(to)}%"></span>
+  </span>
+}
+
+// Names what a chart has been narrowed to, as in "Steps · Marcus Bell".
+fn title(name: Str, filter: Filter) -> Text {
+  name + filter.groups().map(group => " · {group.phrase()}").join("")
+}
+
+// The running total before each step and after the last, and then the second figure.
+fn levels_of(made: Waterfall) -> List<Int> {
+  var levels: List<Int> = [made.first]
+  for i, line in made.lines { levels.push(levels[i] + line.amount) }
+  levels + [made.second]
+}
+
+// The amounts at a chart's left and right edges.
+data Scale { low: Int, high: Int } where low < high
+
+// It starts a little below the lowest level, since from $0 most steps would be too thin to see.
+fn scale_around(levels: [Int]) -> Scale {
+  (some(low), some(high)) = (levels.min(), levels.max()) else panic("there's nothing to draw")
+  Scale { low: low - (high - low) / 5 - 1, high }
+}
+
+fn Scale.across(self, amount: Int) -> F64 {
+  (100.0 * F64(amount - @low) / F64(@high - @low)).round_to(2)
+}

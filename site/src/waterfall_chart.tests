@@ -1,0 +1,71 @@
+// The figures here are the ticket's own.
+import test_tabs { BrowserTab, css, open_tab, role }
+
+with test_tabs
+
+const by_team: List<Text> = [
+  "On Oct 30 $6,443,400", "New deals +$97,200", "Pulled in +$60,300", "Grew +$142,050",
+  "Shrank −$199,500", "Won +$380,750", "Changed stage +$109,300", "Pushed out −$1,583,000",
+  "Lost −$1,199,200", "On Dec 11 $4,251,300",
+]
+
+const by_history: List<Text> = [
+  "On Oct 30 $4,701,897", "New deals +$30,556", "Pulled in +$25,789", "Grew +$64,794",
+  "Shrank −$95,504", "Won +$1,073,273", "Changed stage +$76,726", "Pushed out −$726,164",
+  "Lost −$603,889", "Close rates changed −$166,787", "Usual latecomers −$186,143",
+  "On Dec 11 $4,194,500", "Rounding −$48",
+]
+
+fn lines(tab: BrowserTab) -> List<Text> { tab.texts(css(".waterfall li, .rounding")) }
+
+test "the page opens on what moved the team's figure, and the switch shows history's" {
+  tab = open_tab("/")
+  expect lines(tab) == by_team
+  expect tab.texts(css("#moved [aria-pressed=true]")) == ["The team’s figure"]
+  tab.click(role(:button, "History’s forecast"))
+  expect tab.address() == "/?explain=history" and lines(tab) == by_history
+  expect tab.texts(css("#moved [aria-pressed=true]")) == ["History’s forecast"]
+  tab.click(role(:button, "The team’s figure"))
+  expect tab.address() == "/" and lines(tab) == by_team
+}
+
+test "history's own steps and Rounding stay the whole team's, and Clear leaves the switch alone" {
+  tab = open_tab("/?explain=history&owner=marcus")
+  expect lines(tab)[0] == by_history[0] and lines(tab)[5] == "Won +$86,069"
+  expect lines(tab)[9] == "All other deals +$79,130" and lines(tab)[10..] == by_history[9..]
+  tab.click("Clear")
+  expect lines(tab) == by_history
+}
+
+test "a whole quarter is explained, and new dates leave the switch alone" {
+  tab = open_tab("/?explain=history")
+  tab.click("Q1 2026")
+  tab.type("From", "Dec 26")
+  tab.type("To", "Mar 27")
+  expect lines(tab) == [
+    "On Dec 26 $4,463,412", "New deals +$527,436", "Pulled in +$59,638", "Grew +$209,193",
+    "Shrank −$234,583", "Won +$2,321,840", "Changed stage $0", "Pushed out −$854,004",
+    "Lost −$1,503,386", "Close rates changed $0", "Usual latecomers −$918,500",
+    "On Mar 27 $4,071,000", "Rounding −$46",
+  ]
+}
+
+test "a Friday that's compared with itself has every step, at $0" {
+  tab = open_tab("/?from=5&to=5&explain=history")
+  expect tab.texts(css(".waterfall li b, .rounding")).join(" ")
+    == "$4,701,897 {"$0 ".repeat(10)}$4,701,897"
+}
+
+// The levels run from $4,251,300 to $7,033,500, so the scale starts at $3,694,859.
+test "each bar starts where the one before it ended" {
+  tab = open_tab("/")
+  for (row, style) in [
+    (1, "left: 0%; right: 17.67%;"),
+    (2, "left: 82.33%; right: 14.76%;"),
+    (8, "left: 52.59%; right: 0%;"),
+    (9, "left: 16.67%; right: 47.41%;"),
+    (10, "left: 0%; right: 83.33%;"),
+  ] {
+    expect tab.attribute(css(".waterfall li:nth-child({row}) .bar"), "style") == style
+  }
+}
