@@ -87,6 +87,7 @@ view Page(
       now={@now}
       moves={@moves}
       filter={@filter}
+      on.filter={apply(value)}
     />
     <DealTable deals={@deals} moves={@moves} span={@span} filter={@filter}/>
     <div class="pair">

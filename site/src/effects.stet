@@ -2,6 +2,7 @@
 import ./close_rates { CloseRate }
 import ./deals { Dollars, Stage }
 import ./fates { Move }
+import ./flow { Part }
 import ./forecast { Forecast, Forecaster }
 
 pub table Step  | label: Str {
@@ -22,6 +23,19 @@ pub table Step  | label: Str {
 pub const deal_steps: List<Step> = [
   :new, :pulled_in, :grew, :shrank, :won, :changed_stage, :pushed, :lost,
 ]
+
+// The label in the flow chart that goes with a step.
+pub table part_of(step: Step) -> Part? {
+  :new => Part { source: :new }
+  :pulled_in => Part { source: :pulled_in }
+  :grew => Part { source: :grew }
+  :shrank => Part { sink: :shrank }
+  :won => Part { sink: :won }
+  :changed_stage => Part { sink: :open }
+  :pushed => Part { sink: :pushed }
+  :lost => Part { sink: :lost }
+  else => none
+}
 
 // One forecaster's odds on one Friday. History's are the close rates, in the order of the stages.
 pub data Odds { forecaster: Forecaster, close_rates: List<CloseRate> }

@@ -11,8 +11,26 @@ h3 {
 }
 
 ol { display: grid; grid-auto-rows: minmax(var(--row), 1fr); margin: 0; padding: 0; font-size: 0.8rem; line-height: 1.15 }
-li { display: grid; grid-template-columns: var(--label) var(--amount) 1fr; align-items: center; margin: 0; box-shadow: 0 1px var(--secondary) }
+li, li button { display: grid; grid-template-columns: var(--label) var(--amount) 1fr; align-items: center; gap: 0 }
+li { margin: 0; box-shadow: 0 1px var(--secondary) }
 b { text-align: right; white-space: nowrap }
+
+li button {
+  grid-column: 1 / -1;
+  align-self: stretch;
+  width: calc(100% + 0.8rem);
+  min-height: 0;
+  margin: 0 -0.4rem;
+  padding: 0 0.4rem;
+  border: 0;
+  border-radius: 5px;
+  font: inherit;
+  text-align: left;
+}
+
+li button:hover { background: var(--secondary) }
+li button[aria-pressed="true"] { background: var(--accent); box-shadow: inset 0 0 0 1px var(--foreground); font-weight: 700 }
+button .label { text-decoration: underline dotted var(--input); text-underline-offset: 3px }
 
 .lane { position: relative; align-self: stretch; margin-left: 0.75rem }
 .bar { position: absolute; top: calc(50% - 0.5rem); height: 1rem; background: var(--tone) }

@@ -1,8 +1,9 @@
 // Draws what moved the forecast. The waterfall runs down the page, so that it fits a phone.
+import ./effects { part_of }
 import ./fates { Move }
 import ./filters { Filter }
 import ./forecast { Forecast, Forecaster }
-import ./waterfall { Waterfall, waterfall }
+import ./waterfall { Line, Waterfall, waterfall }
 import ./words { dollars, signed_dollars }
 
 pub view WaterfallChart(
@@ -11,6 +12,7 @@ pub view WaterfallChart(
   now: Forecast,
   moves: List<Move>,
   filter: Filter,
+  on.filter: Filter,
 ) {
   live made = waterfall(@forecaster, then, now, moves, filter)
   live levels = levels_of(@made)
@@ -20,7 +22,9 @@ pub view WaterfallChart(
     <header>
       <hgroup>
         <h2>"What moved the forecast"</h2>
-        <p>"Each deal counts at its stage’s odds, so a win adds only what wasn’t counted on."</p>
+        <p>
+          "Each deal counts at its stage’s odds, so a win adds only what wasn’t counted on. Click a step to list its deals."
+        </p>
       </hgroup>
       <div class="segmented" role="group" aria-label="Forecast to explain">
         for choice in Forecaster.all {
@@ -35,15 +39,13 @@ pub view WaterfallChart(
       <ol aria-label="{@forecaster.label}, step by step">
         <End made={then} forecaster={@forecaster} amount={@made.first} scale={@scale}/>
         for i, line in @made.lines {
-          <li class="tone-{line.step.name}">
-            <Row
-              label={line.step.label}
-              amount={signed_dollars(line.amount)}
-              from={@levels[i]}
-              to={@levels[i + 1]}
-              scale={@scale}
-            />
-          </li>
+          <StepRow
+            line={line}
+            from={@levels[i]}
+            scale={@scale}
+            filter={filter}
+            on.filter={on.filter(value)}
+          />
         }
         <End made={now} forecaster={@forecaster} amount={@made.second} scale={@scale}/>
       </ol>
@@ -61,19 +63,35 @@ pub view WaterfallChart(
 
 view End(made: Forecast, forecaster: Forecaster, amount: Int, scale: Scale) {
   <li class="figure tone-{forecaster.name}">
-    <Row
-      label="On {made.snapshot.day_name()}"
-      amount={dollars(amount)}
-      from={scale.low}
-      to={amount}
-      scale={scale}
-    />
+    <span>"On {made.snapshot.day_name()} "</span>
+    <b>{dollars(amount)}</b>
+    <Bar from={scale.low} to={amount} scale={scale}/>
   </li>
 }
 
-view Row(label: Str, amount: Str, from: Int, to: Int, scale: Scale) {
+view StepRow(line: Line, from: Int, scale: Scale, filter: Filter, on.filter: Filter) {
+  <li class="tone-{line.step.name}">
+    if part_of(line.step) is some(part) {
+      <button
+        class="plain"
+        aria-pressed={part == filter.part}
+        on.click={on.filter(filter.toggle_part(part))}
+      >
+        <Change label={line.step.label} from={from} amount={line.amount} scale={scale}/>
+      </button>
+    } else {
+      <Change label={line.step.label} from={from} amount={line.amount} scale={scale}/>
+    }
+  </li>
+}
+
+view Change(label: Str, from: Int, amount: Int, scale: Scale) {
   <span class="label">"{label} "</span>
-  <b>{amount}</b>
+  <b>{signed_dollars(amount)}</b>
+  <Bar from={from} to={from + amount} scale={scale}/>
+}
+
+view Bar(from: Int, to: Int, scale: Scale) {
   <span class="lane">
     <span
       class="bar"

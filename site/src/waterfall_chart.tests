@@ -69,3 +69,39 @@ test "each bar starts where the one before it ended" {
     expect tab.attribute(css(".waterfall li:nth-child({row}) .bar"), "style") == style
   }
 }
+
+test "a step and its label in the flow chart are the same choice, which changes no amount" {
+  tab = open_tab("/")
+  for (step, label) in [
+    ("New deals +$97,200", "New deals $378k"),
+    ("Pulled in +$60,300", "Pulled in $114k"),
+    ("Grew +$142,050", "Grew $275k"),
+    ("Shrank −$199,500", "Shrank $362k"),
+    ("Won +$380,750", "Won $1,835k"),
+    ("Changed stage +$109,300", "Still expected $949k"),
+    ("Pushed out −$1,583,000", "Pushed out $2,921k"),
+    ("Lost −$1,199,200", "Lost $1,738k"),
+  ] {
+    for clicked in [step, label] {
+      tab.click(clicked)
+      expect tab.texts(css(":is(.flow-chart, .waterfall) [aria-pressed=true]")) == [label, step]
+      expect lines(tab) == by_team
+      tab.click(step)
+      expect tab.address() == "/"
+    }
+  }
+}
+
+test "the keys reach the switch and just the eight steps, and a chosen step keeps the focus" {
+  tab = open_tab("/")
+  tab.focus(role(:button, "The team’s figure"))
+  tab.press("tab")
+  tab.press("enter")
+  for step in by_history[1..9] {
+    tab.press("tab")
+    tab.press("space")
+    expect tab.is_focused(step) and tab.attribute(step, "aria-pressed") == "true"
+  }
+
+  expect tab.count(css(".waterfall button")) == 8
+}
