@@ -1,4 +1,5 @@
-// The steps from one Friday's forecast to another's.
+// The steps from one Friday's forecast to another's, and whose they were.
+import ./deals { Owner }
 import ./effects { Odds, Step, deal_steps, odds_of }
 import ./fates { Move }
 import ./filters { Filter }
@@ -43,4 +44,19 @@ fn deal_lines(odds: Odds, moves: [Move], filter: Filter) -> List<Line> {
 
 fn change_in_rates(then: Forecast, now: Forecast) -> Int {
   now.stages.sum(row => row.by_history() - then.stages[Int(row.stage)].rate.applied_to(row.open))
+}
+
+pub data OwnerEffect { key owner: Owner, amount: Int }
+
+pub fn effects_by_owner(odds: Odds, moves: [Move], filter: Filter) -> List<OwnerEffect> {
+  totals = Owner.all.map(owner => OwnerEffect {
+    owner,
+    amount: moves.sum(move => if Filter { ..filter, owner }.keeps(move) {
+      odds.effect(move)
+    } else {
+      0
+    }),
+  })
+
+  totals.sorted_by(total => (total.amount, total.owner.label))
 }

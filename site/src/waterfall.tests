@@ -47,3 +47,17 @@ test "deals move at the first Friday's close rates, and the change in rates is i
   ]
   expect explain(:history, deals) == "640 [0 0 300 0 0 0 0 0 -300 -40] 0 = 600"
 }
+
+test "salespeople are lowest first and then by name, and only a stage or postponements narrow them" {
+  moves = [
+    examples.move(100, :late, 100, owner: :amara),
+    examples.move(100, :rival, 100, owner: :tom),
+    examples.move(100, :further, 100, owner: :hana),
+    examples.move(900, :rival, 900, owner: :dev, stage: :contract),
+    examples.move(900, :rival, 900, owner: :ines, postponements: 1),
+  ]
+  filter = Filter { part: Part { sink: :lost }, owner: :tom, stage: :demo, delays: :zero }
+  totals = effects_by_owner(odds_of(:team, forecast([], span.earlier())), moves, filter)
+  expect totals.map(total => "{total.owner.name} {total.amount}").join(", ")
+    == "hana -35, tom -35, dev 0, ines 0, marcus 0, amara 65"
+}

@@ -1,4 +1,6 @@
 #moved { --label: 8rem; --amount: 5rem; --row: 1.75rem }
+.sides { display: grid; grid-template-columns: minmax(0, 2fr) minmax(19rem, 1fr); gap: 0.75rem 2.5rem }
+.salespeople { --label: 6rem }
 
 h3 {
   margin-bottom: 0.2rem;
@@ -35,9 +37,9 @@ button .label { text-decoration: underline dotted var(--input); text-underline-o
 .lane { position: relative; align-self: stretch; margin-left: 0.75rem }
 .bar { position: absolute; top: calc(50% - 0.5rem); height: 1rem; background: var(--tone) }
 
-/* A line runs from where one bar ends to where the next begins. */
-.joint { position: absolute; top: calc(50% - 0.5rem); height: calc(100% + 1rem); margin-left: -0.5px; border-left: 1px solid var(--input) }
-li:last-child .joint { display: none }
+/* A line runs up from where a bar begins to the bar above. For the salespeople, that marks $0. */
+.joint { position: absolute; bottom: calc(50% - 0.5rem); height: calc(100% + 1rem); margin-left: -0.5px; border-left: 1px solid var(--input) }
+li:first-child .joint { display: none }
 
 /* The two figures' bars have a break in them, since they don't start at $0. */
 .figure { font-weight: 700 }
@@ -50,6 +52,13 @@ li:last-child .joint { display: none }
   .bar, .joint { transition: left 0.3s, right 0.3s }
 }
 
+@media (width < 56rem) {
+  .sides { grid-template-columns: minmax(0, 1fr) }
+
+  /* This keeps room for "All other deals", so that a salesperson stays under the finger that chose them. */
+  .waterfall:not(:has(.tone-other_deals)) { padding-bottom: var(--row) }
+}
+
 @media (width < 30rem) {
-  #moved { --label: 5.9rem; --amount: 4.7rem; --row: 2.25rem }
+  #moved { --label: 6rem; --amount: 4.7rem; --row: 2.25rem }
 }

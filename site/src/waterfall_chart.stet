@@ -1,9 +1,9 @@
 // Draws what moved the forecast. The waterfall runs down the page, so that it fits a phone.
-import ./effects { part_of }
+import ./effects { Odds, odds_of, part_of }
 import ./fates { Move }
 import ./filters { Filter }
 import ./forecast { Forecast, Forecaster }
-import ./waterfall { Line, Waterfall, waterfall }
+import ./waterfall { Line, Waterfall, effects_by_owner, waterfall }
 import ./words { dollars, signed_dollars }
 
 pub view WaterfallChart(
@@ -34,29 +34,37 @@ pub view WaterfallChart(
         }
       </div>
     </header>
-    <div class="waterfall">
-      <h3>{title("Steps", filter)}</h3>
-      <ol aria-label="{@forecaster.label}, step by step">
-        <End made={then} forecaster={@forecaster} amount={@made.first} scale={@scale}/>
-        for i, line in @made.lines {
-          <StepRow
-            line={line}
-            from={@levels[i]}
-            scale={@scale}
-            filter={filter}
-            on.filter={on.filter(value)}
-          />
-        }
-        <End made={now} forecaster={@forecaster} amount={@made.second} scale={@scale}/>
-      </ol>
-      <div class="notes muted">
-        if @made.rounding != 0 {
-          <p class="rounding">
-            <span>"Rounding "</span><span>{signed_dollars(@made.rounding)}</span>
-          </p>
-        }
-        <p aria-hidden="true">"The scale doesn’t start at $0."</p>
+    <div class="sides">
+      <div class="waterfall">
+        <h3>{title("Steps", filter)}</h3>
+        <ol aria-label="{@forecaster.label}, step by step">
+          <End made={then} forecaster={@forecaster} amount={@made.first} scale={@scale}/>
+          for i, line in @made.lines {
+            <StepRow
+              line={line}
+              from={@levels[i]}
+              scale={@scale}
+              filter={filter}
+              on.filter={on.filter(value)}
+            />
+          }
+          <End made={now} forecaster={@forecaster} amount={@made.second} scale={@scale}/>
+        </ol>
+        <div class="notes muted">
+          if @made.rounding != 0 {
+            <p class="rounding">
+              <span>"Rounding "</span><span>{signed_dollars(@made.rounding)}</span>
+            </p>
+          }
+          <p aria-hidden="true">"The scale doesn’t start at $0."</p>
+        </div>
       </div>
+      <Salespeople
+        odds={odds_of(@forecaster, then)}
+        moves={moves}
+        filter={filter}
+        on.filter={on.filter(value)}
+      />
     </div>
   </section>
 }
@@ -65,7 +73,7 @@ view End(made: Forecast, forecaster: Forecaster, amount: Int, scale: Scale) {
   <li class="figure tone-{forecaster.name}">
     <span>"On {made.snapshot.day_name()} "</span>
     <b>{dollars(amount)}</b>
-    <Bar from={scale.low} to={amount} scale={scale}/>
+    <Bar from={amount} to={scale.low} scale={scale}/>
   </li>
 }
 
@@ -85,6 +93,28 @@ view StepRow(line: Line, from: Int, scale: Scale, filter: Filter, on.filter: Fil
   </li>
 }
 
+view Salespeople(odds: Odds, moves: List<Move>, filter: Filter, on.filter: Filter) {
+  live totals = effects_by_owner(odds, moves, filter)
+  live scale = scale_with_zero(@totals.map(total => total.amount))
+
+  <div class="salespeople">
+    <h3>{title("Whose it was", Filter { ..filter, owner: none })}</h3>
+    <ol aria-label="{odds.forecaster.label}, by salesperson">
+      for total in @totals {
+        <li class="tone-{odds.forecaster.name}">
+          <button
+            class="plain"
+            aria-pressed={filter.has(:owner(total.owner))}
+            on.click={on.filter(filter.toggle_group(:owner(total.owner)))}
+          >
+            <Change label={total.owner.label} from={0} amount={total.amount} scale={@scale}/>
+          </button>
+        </li>
+      }
+    </ol>
+  </div>
+}
+
 view Change(label: Str, from: Int, amount: Int, scale: Scale) {
   <span class="label">"{label} "</span>
   <b>{signed_dollars(amount)}</b>
@@ -98,7 +128,7 @@ view Bar(from: Int, to: Int, scale: Scale) {
       style.left="{scale.across(min(from, to))}%"
       style.right="{(100.0 - scale.across(max(from, to))).round_to(2)}%"
     ></span>
-    <span class="joint" style.left="{scale.across(to)}%"></span>
+    <span class="joint" style.left="{scale.across(from)}%"></span>
   </span>
 }
 
@@ -119,8 +149,18 @@ data Scale { low: Int, high: Int } where low < high
 
 // It starts a little below the lowest level, since from $0 most steps would be too thin to see.
 fn scale_around(levels: [Int]) -> Scale {
-  (some(low), some(high)) = (levels.min(), levels.max()) else panic("there's nothing to draw")
+  (low, high) = extremes(levels)
   Scale { low: low - (high - low) / 5 - 1, high }
+}
+
+fn scale_with_zero(amounts: [Int]) -> Scale {
+  (low, high) = extremes(amounts)
+  Scale { low: min(low, -1), high: max(high, 1) }
+}
+
+fn extremes(amounts: [Int]) -> (Int, Int) {
+  (some(low), some(high)) = (amounts.min(), amounts.max()) else panic("there's nothing to draw")
+  (low, high)
 }
 
 fn Scale.across(self, amount: Int) -> F64 {

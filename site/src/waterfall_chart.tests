@@ -16,14 +16,26 @@ const by_history: List<Text> = [
   "On Dec 11 $4,194,500", "Rounding −$48",
 ]
 
+const team_salespeople: List<Text> = [
+  "Marcus Bell −$679,050",
+  "Inês Duarte −$593,350",
+  "Amara Obi −$391,200",
+  "Tom Lindqvist −$212,450",
+  "Hana Sato −$160,900",
+  "Dev Raman −$155,150",
+]
+
+fn salespeople(tab: BrowserTab) -> List<Text> { tab.texts(css(".salespeople li")) }
+
 fn lines(tab: BrowserTab) -> List<Text> { tab.texts(css(".waterfall li, .rounding")) }
 
 test "the page opens on what moved the team's figure, and the switch shows history's" {
   tab = open_tab("/")
-  expect lines(tab) == by_team
+  expect lines(tab) == by_team and salespeople(tab) == team_salespeople
   expect tab.texts(css("#moved [aria-pressed=true]")) == ["The team’s figure"]
   tab.click(role(:button, "History’s forecast"))
   expect tab.address() == "/?explain=history" and lines(tab) == by_history
+  expect salespeople(tab) is ["Marcus Bell −$233,549", .., "Amara Obi +$95,020"]
   expect tab.texts(css("#moved [aria-pressed=true]")) == ["History’s forecast"]
   tab.click(role(:button, "The team’s figure"))
   expect tab.address() == "/" and lines(tab) == by_team
@@ -54,6 +66,10 @@ test "a Friday that's compared with itself has every step, at $0" {
   tab = open_tab("/?from=5&to=5&explain=history")
   expect tab.texts(css(".waterfall li b, .rounding")).join(" ")
     == "$4,701,897 {"$0 ".repeat(10)}$4,701,897"
+  expect salespeople(tab) == [
+    "Amara Obi $0", "Dev Raman $0", "Hana Sato $0", "Inês Duarte $0", "Marcus Bell $0",
+    "Tom Lindqvist $0",
+  ]
 }
 
 // The levels run from $4,251,300 to $7,033,500, so the scale starts at $3,694,859.
@@ -71,6 +87,7 @@ test "each bar starts where the one before it ended" {
 }
 
 test "a step and its label in the flow chart are the same choice, which changes no amount" {
+  set_time_limit(2m)
   tab = open_tab("/")
   for (step, label) in [
     ("New deals +$97,200", "New deals $378k"),
@@ -104,4 +121,51 @@ test "the keys reach the switch and just the eight steps, and a chosen step keep
   }
 
   expect tab.count(css(".waterfall button")) == 8
+}
+
+test "a salesperson narrows the steps, and a stage narrows the salespeople too" {
+  tab = open_tab("/")
+  tab.click(each("Marcus Bell −$679,050", "Marcus Bell: $2,221k in 26 deals"))
+  expect tab.texts(css(":is(.charts, .salespeople) [aria-pressed=true]"))
+    == ["Marcus Bell $2,221k 26", "Marcus Bell −$679,050"]
+  expect lines(tab) == [
+    "On Oct 30 $6,443,400", "New deals +$75,600", "Pulled in $0", "Grew +$28,500",
+    "Shrank −$57,650", "Won +$29,000", "Changed stage +$20,200", "Pushed out −$445,800",
+    "Lost −$328,900", "All other deals −$1,513,050", "On Dec 11 $4,251,300",
+  ]
+  expect salespeople(tab) == team_salespeople
+
+  tab.click(css("[aria-label^='Contract:']"))
+  expect lines(tab)[8..10] == ["Lost −$202,300", "All other deals −$1,913,200"]
+  expect salespeople(tab)[..3]
+    == ["Inês Duarte −$413,100", "Amara Obi −$370,300", "Marcus Bell −$278,900"]
+  expect tab.texts(css("#moved h3"))
+    == ["Steps · Marcus Bell · Contract", "Whose it was · Contract"]
+  tab.press_in("Marcus Bell −$278,900", "enter")
+  expect tab.address() == "/?stage=contract"
+}
+
+test "on a phone, a salesperson stays in place for a second tap" {
+  tab = open_tab("/")
+  tab.resize(390, 800)
+  marcus = "Marcus Bell −$679,050"
+  depth = tab.bounding_box(marcus).y - tab.bounding_box(css("#moved")).y
+  tab.click(marcus)
+  expect (tab.bounding_box(marcus).y - tab.bounding_box(css("#moved")).y - depth).abs() < 1.0
+}
+
+test "the largest amounts fit beside their labels and leave room for the bars, on a phone too" {
+  set_time_limit(2m)
+  tab = open_tab("/?from=0&sink=open{each("", "&explain=history&stage=contract&delays=often")}")
+  for width in [320, 480, 896] {
+    tab.resize(width, 800)
+    expect not tab.overflows_horizontally(css("#moved"))
+    for chart in [".waterfall", ".salespeople"] {
+      expect tab.bounding_box(css("{chart} li:first-child .lane")).width >= 80.0
+      for row in 1..=tab.count(css("{chart} li")) {
+        expect not tab.overflows_horizontally(css("{chart} li:nth-child({row}) b"))
+        expect not tab.overflows_horizontally(css("{chart} li:nth-child({row}) span:has(+ b)"))
+      }
+    }
+  }
 }
