@@ -5,6 +5,7 @@ import ./calendar { Span, quarter_name, snapshot_of, week_zero }
 import ./company { Period, invent_deals, newest_week }
 import ./deal_table { DealTable }
 import ./deals { Owner, Stage }
+import ./effects { odds_of }
 import ./fates { Detail, compare }
 import ./filters { Delays, Filter }
 import ./finding_cards { FindingCards }
@@ -89,7 +90,13 @@ view Page(
       filter={@filter}
       on.filter={apply(value)}
     />
-    <DealTable deals={@deals} moves={@moves} span={@span} filter={@filter}/>
+    <DealTable
+      deals={@deals}
+      moves={@moves}
+      span={@span}
+      filter={@filter}
+      odds={odds_of(@explain, @then)}
+    />
     <div class="pair">
       <ForecastChart forecasts={@forecasts} span={@span} target={@quarter.target}/>
       <TrackRecord deals={@deals} now={@span.earlier()}/>

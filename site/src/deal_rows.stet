@@ -1,17 +1,19 @@
 // The list of the deals behind whatever has been clicked on, with the largest share first.
 import fields
 import ./deals { Deal, Dollars, Stage }
+import ./effects { Odds }
 import ./fates { Move }
 import ./filters { Filter, chosen_deals, chosen_money }
 import ./flow { sink_of, source_of }
-import ./words { signed, thousands }
+import ./words { signed, signed_dollars, thousands }
 
 // A row's amounts as the list writes them, so that a search can find what's on the screen.
-pub data Written { before: Text, change: Text, after: Text, share: Text }
+pub data Written { before: Text, change: Text, after: Text, share: Text, effect: Text }
 
 pub Written is fields.Fields
 
-// `share` is how much of the deal's money is in what was clicked.
+// `share` is how much of the deal's money is in what was clicked, but `effect` is always the whole
+// deal's.
 pub data Row {
   deal: Size,
   account: Text,
@@ -25,12 +27,13 @@ pub data Row {
   change: Int,
   after: Int,
   share: Int,
+  effect: Int,
   written: Written,
 }
 
 pub Row is fields.Fields
 
-fn row_of(deal: Deal, move: Move, share: Dollars) -> Row {
+fn row_of(deal: Deal, move: Move, share: Dollars, effect: Int) -> Row {
   Row {
     deal: move.deal,
     account: deal.account,
@@ -44,20 +47,22 @@ fn row_of(deal: Deal, move: Move, share: Dollars) -> Row {
     change: move.after - move.before,
     after: move.after,
     share,
-    written: write_amounts(move, share),
+    effect,
+    written: write_amounts(move, share, effect),
   }
 }
 
-fn write_amounts(move: Move, share: Dollars) -> Written {
+fn write_amounts(move: Move, share: Dollars, effect: Int) -> Written {
   Written {
     before: thousands(move.before),
     change: signed(move.after - move.before),
     after: thousands(move.after),
     share: thousands(share),
+    effect: signed_dollars(effect),
   }
 }
 
-pub fn rows_of(deals: [Deal], moves: [Move], filter: Filter) -> List<Row> {
+pub fn rows_of(deals: [Deal], moves: [Move], filter: Filter, odds: Odds) -> List<Row> {
   // The list adds up to what was clicked, in money and in deals.
   claim result.sum(row => row.share) == chosen_money(filter, moves)
   claim result.size == chosen_deals(filter, moves)
@@ -76,7 +81,7 @@ pub fn rows_of(deals: [Deal], moves: [Move], filter: Filter) -> List<Row> {
 
   claim every i in 1..result.size { result[i - 1].share >= result[i].share }
 
-  rows = moves.map(move => row_of(deals[move.deal], move, filter.share(move)))
+  rows = moves.map(move => row_of(deals[move.deal], move, filter.share(move), odds.effect(move)))
   prove rows.count(row => row.share > 0) == chosen_deals(filter, moves)
   prove every position: Size {
     rows.count(row => row.deal == position and row.share > 0)

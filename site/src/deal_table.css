@@ -9,3 +9,9 @@
 @media (40rem <= width < 64rem) {
   #deals :global(tr > :is(:nth-child(6), :nth-child(7))) { display: none }
 }
+
+/* The cells are closer together until there's room for every column. */
+@media (48rem < width < 86rem) {
+  #deals :global(tr > :not(:first-child)) { padding-left: 0.3rem }
+  #deals :global(tr > :not(:last-child)) { padding-right: 0.3rem }
+}

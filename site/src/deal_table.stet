@@ -4,10 +4,12 @@ import ./calendar { Span, day_name }
 import ./deal_rows { rows_of }
 import ./deal_sheet { DealSheet }
 import ./deals { Deal }
+import ./effects { Odds }
 import ./fates { Move }
 import ./filters { Filter }
+import ./words { signed_dollars }
 
-pub view DealTable(deals: List<Deal>, moves: List<Move>, span: Span, filter: Filter) {
+pub view DealTable(deals: List<Deal>, moves: List<Move>, span: Span, filter: Filter, odds: Odds) {
   var query = Query { page_size: 10 }
   var opened: Size? = none
 
@@ -22,14 +24,11 @@ pub view DealTable(deals: List<Deal>, moves: List<Move>, span: Span, filter: Fil
     column("change", "Change", also_shows: ["written.change"]),
     column("after", "Size after", also_shows: ["written.after"]),
     column("share", "In selection", also_shows: ["written.share"]),
+    column("effect", "Effect", also_shows: ["written.effect"]),
   ]
-  live table = data_table.table(
-    rows_of(deals, moves, filter),
-    row => "{row.deal}",
-    @columns,
-    @query,
-    on.query: @query = value,
-  )
+  live rows = rows_of(deals, moves, filter, odds)
+  live table =
+    data_table.table(@rows, row => "{row.deal}", @columns, @query, on.query: @query = value)
 
   // Back and Forward can change the list even while a deal's history is open over it.
   task start_over {
@@ -44,6 +43,10 @@ pub view DealTable(deals: List<Deal>, moves: List<Move>, span: Span, filter: Fil
       <hgroup>
         <h2>"Deal by deal"</h2>
         <p>"{filter.part.label()}: {filter.describe(moves)}"</p>
+        <p class="effect" aria-live="polite" aria-atomic="true">
+          "Effect on {odds.forecaster.label.lower_ascii()}: "
+          {signed_dollars(@rows.sum(row => row.effect))}
+        </p>
       </hgroup>
       <data_table.Search table={@table} label="Search these deals"/>
     </header>
@@ -63,6 +66,7 @@ pub view DealTable(deals: List<Deal>, moves: List<Move>, span: Span, filter: Fil
           "change" => "{row.written.change}"
           "after" => "{row.written.after}"
           "share" => <b>{row.written.share}</b>
+          "effect" => "{row.written.effect}"
           else => "{@table.cell_text(row, field)}"
         }
       }

@@ -11,11 +11,11 @@ fn read_thousands(size: Str) -> Int {
   size.replace("$", "").replace(",", "").replace("k", "").to_int() else panic("that's not a size")
 }
 
-// Adds up the last column, through all of the table's pages.
-fn last_column_total(tab: BrowserTab) -> Int {
+// Adds up "In selection", through all of the table's pages.
+fn share_total(tab: BrowserTab) -> Int {
   var total = 0
   loop {
-    total += tab.texts(css("#deals tbody tr > :last-child")).sum(size => read_thousands(size))
+    total += tab.texts(css("#deals tbody tr > :nth-child(10)")).sum(size => read_thousands(size))
     if tab.is_disabled("Next page") { return total }
     tab.click("Next page")
   }
@@ -24,11 +24,11 @@ fn last_column_total(tab: BrowserTab) -> Int {
 test "the table has the deals that were clicked on, with the largest share first" {
   tab = open_tab("/")
   expect first_row(tab)
-    == "Cormorant Outfitters | Marcus Bell | Expected | Contract | Lost | 5 | $238k | – | $238k | $238k"
+    == "Cormorant Outfitters | Marcus Bell | Expected | Contract | Lost | 5 | $238k | – | $238k | $238k | −$202,300"
   tab.click(css(".node.tone-shrank"))
   expect first_row(tab)
     == "Oakhurst Motors | Marcus Bell | New deals | Discovery | Pushed out | 1 | "
-      + "$116k | −$45k | $71k | $45k"
+      + "$116k | −$45k | $71k | $45k | $0"
   tab.click("Dev Raman: $45k in 2 deals")
   expect tab.texts(css("#deals tbody b")) == ["$38k", "$7k"]
 }
@@ -77,10 +77,10 @@ test "a deal that was pulled in shows how it changed between the two snapshots" 
 test "the list adds up to its heading when only a salesperson has been clicked" {
   tab = open_tab("/")
   tab.click("Marcus Bell: $2,221k in 26 deals")
-  expect last_column_total(tab) == 2221
+  expect share_total(tab) == 2221
 }
 
-test "the last column adds up to the heading, whichever charts have been clicked" {
+test "the shares add up to the heading, whichever charts have been clicked" {
   set_time_limit(5m)
   tab = open_tab("/")
   for part in ["", "&sink=pushed", "&source=expected&sink=shrank"] {
@@ -89,13 +89,9 @@ test "the last column adds up to the heading, whichever charts have been clicked
         for delays in ["", "&delays=once"] {
           tab.visit("/?from=5{part}{owner}{stage}{delays}")
           is_empty = tab.count(css("#deals .row-link")) == 0
-          heading = if is_empty {
-            ": No deals"
-          } else {
-            ": ${last_column_total(tab).with_commas()}k in "
-          }
+          heading = if is_empty { ": No deals" } else { ": ${share_total(tab).with_commas()}k in " }
 
-          expect tab.has_text(css("#deals hgroup p"), heading)
+          expect tab.has_text(css("#deals h2 + p"), heading)
         }
       }
     }
@@ -136,4 +132,37 @@ test "a search finds a row by everything that it shows" {
     tab.type("Search these deals", row)
     expect tab.texts(css("#deals tbody tr")) == [row]
   }
+}
+
+fn total_effect(tab: BrowserTab) -> List<Text> { tab.texts(css("#deals .effect")) }
+
+test "the heading totals the chosen deals' whole effects, whatever the page or the search" {
+  tab = open_tab("/")
+  tab.click("Lost −$1,199,200")
+  expect tab.texts(css("#deals hgroup p"))
+    == ["Lost: $1,738k in 27 deals", "Effect on the team’s figure: −$1,224,150"]
+  tab.click("Next page")
+  expect total_effect(tab) == ["Effect on the team’s figure: −$1,224,150"]
+  tab.type("Search these deals", "Elmstead Studios")
+  expect first_row(tab).ends_with("| −$129,200")
+  expect total_effect(tab) == ["Effect on the team’s figure: −$1,224,150"]
+  tab.click("Lost −$1,199,200")
+  expect tab.texts(css("#deals hgroup p"))
+    == ["All the money: $7,805k in 121 deals", "Effect on the team’s figure: −$2,192,100"]
+  tab.click("History’s forecast")
+  expect first_row(tab).ends_with("| −$69,946")
+  expect total_effect(tab) == ["Effect on history’s forecast: −$154,419"]
+}
+
+test "the deals can be sorted by their effects, on a phone too" {
+  tab = open_tab("/?sink=lost")
+  if each(false, true) {
+    tab.resize(390, 800)
+    tab.type("Sort by", "effect")
+  } else {
+    tab.click("Effect")
+  }
+
+  expect tab.texts(css("#deals tbody tr > :is(:first-child, :last-child)"))[..4]
+    == ["Cormorant Outfitters", "−$202,300", "Rookery Mills", "−$139,400"]
 }

@@ -26,15 +26,15 @@ pub const deal_steps: List<Step> = [
 
 // The label in the flow chart that goes with a step.
 pub table part_of(step: Step) -> Part? {
-  :new => Part { source: :new }
-  :pulled_in => Part { source: :pulled_in }
-  :grew => Part { source: :grew }
-  :shrank => Part { sink: :shrank }
-  :won => Part { sink: :won }
+  :new           => Part { source: :new }
+  :pulled_in     => Part { source: :pulled_in }
+  :grew          => Part { source: :grew }
+  :shrank        => Part { sink: :shrank }
+  :won           => Part { sink: :won }
   :changed_stage => Part { sink: :open }
-  :pushed => Part { sink: :pushed }
-  :lost => Part { sink: :lost }
-  else => none
+  :pushed        => Part { sink: :pushed }
+  :lost          => Part { sink: :lost }
+  else           => none
 }
 
 // One forecaster's odds on one Friday. History's are the close rates, in the order of the stages.

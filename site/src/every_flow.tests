@@ -116,6 +116,7 @@ fn row_of(story: Story, chosen: [Text]) -> Text {
     if change == 0 { "–" } else { "{sign}{in_thousands(change.abs())}" },
     in_thousands(story.after),
     in_thousands(story.money(chosen)),
+    model.with_sign(story.effect(model.team_odds)),
   ]
   cells.join(" | ")
 }
@@ -124,7 +125,7 @@ fn row_of(story: Story, chosen: [Text]) -> Text {
 fn check_deals(tab: BrowserTab, stories: [Story], chosen: [Text]) {
   var rows = List<Text>()
   loop {
-    for cells in tab.texts(css("#deals tbody tr > *")).chunks(10) { rows.push(cells.join(" | ")) }
+    for cells in tab.texts(css("#deals tbody tr > *")).chunks(11) { rows.push(cells.join(" | ")) }
 
     if tab.count("Next page") == 0 or tab.is_disabled("Next page") { break }
     tab.click("Next page")
@@ -132,6 +133,8 @@ fn check_deals(tab: BrowserTab, stories: [Story], chosen: [Text]) {
 
   listed = stories.filter(story => story.money(chosen) > 0).sorted_by(story => -story.money(chosen))
   expect rows == listed.map(story => row_of(story, chosen))
+  effect = model.with_sign(listed.sum(story => story.effect(model.team_odds)))
+  expect tab.texts(css("#deals .effect")) == ["Effect on the team’s figure: {effect}"]
 }
 
 // A single week has the smallest ribbons and findings, which are the easiest to lose.
@@ -161,7 +164,7 @@ test "each ribbon of each quarter filters the charts, and lists all of its deals
   tab.click("Q{quarter} 2026")
   for ribbon in ribbons_in(stories) {
     tab.press_in(ribbon_name(stories, ribbon), "enter")
-    expect tab.texts(css("#deals hgroup p")) == [ribbon_name(stories, ribbon)]
+    expect tab.texts(css("#deals h2 + p")) == [ribbon_name(stories, ribbon)]
     check_small_charts(tab, stories, ribbon)
     check_deals(tab, stories, ribbon)
   }

@@ -48,6 +48,7 @@ pub data Story {
   owner: Text,
   source: Text,
   stage: Text,
+  final_stage: Text,
   sink: Text,
   detail: Text,
   postponements: Int,
@@ -97,6 +98,7 @@ fn story_of(deal: Deal, from: Int, to: Int, end: Int) -> Story? {
     owner: owners[Int(deal.owner)],
     source,
     stage: stages[Int(first.stage)],
+    final_stage: stages[Int(last.stage)],
     sink,
     detail,
     postponements,
@@ -193,6 +195,29 @@ fn is_expected_at(stage: Int, deal: Deal, week: Int, end: Int) -> Bool {
 
 fn worth(deals: [Deal], week: Int, is_counted: fn(Deal) -> Bool) -> Int {
   deals.sum(deal => if is_counted(deal) { entry_in(deal, week).amount } else { 0 })
+}
+
+// Each stage's odds, as so many wins in so many tries.
+pub const team_odds: List<(Int, Int)> = [(15, 100), (35, 100), (60, 100), (85, 100)]
+
+fn weighed(size: Int, stage: Text, odds: [(Int, Int)]) -> Int {
+  (wins, tries) = odds[stages.find(stage) else panic("that's not a stage")]
+  if tries == 0 { 0 } else { size * wins / tries }
+}
+
+// What the deal counts for on the second Friday, less what it counted for on the first.
+pub fn Story.effect(self, odds: [(Int, Int)]) -> Int {
+  first = if @source == "Expected" { weighed(@before, @stage, odds) } else { 0 }
+  match @sink {
+    "Won" => @after - first
+    "Still expected" => weighed(@after, @final_stage, odds) - first
+    else => -first
+  }
+}
+
+pub fn with_sign(amount: Int) -> Text {
+  if amount == 0 { return "$0" }
+  if amount < 0 { "−${(-amount).with_commas()}" } else { "+${amount.with_commas()}" }
 }
 
 pub fn in_brief(amount: Int) -> Text {
