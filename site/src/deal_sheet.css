@@ -1,6 +1,11 @@
 header { display: flex; align-items: start; justify-content: space-between; gap: 1rem }
 h3 { margin: 1.5rem 0 0.5rem; font-size: 0.9rem }
 
+.steps { display: block; margin: 0; font-size: 0.85rem }
+.steps div { display: flex; justify-content: space-between; padding: 0.35rem 0; border-top: 1px solid var(--border) }
+.steps div:last-child { font-weight: 700 }
+.steps dt, .steps dd { margin: 0; color: inherit; font: inherit }
+
 .promises { position: relative; margin-right: 5.25rem; padding-top: 1.4rem; font-size: 0.75rem }
 .promises p { position: relative; display: flex; align-items: center; height: 1.2rem }
 .bar { flex: none; height: 0.55rem; border-radius: 1rem; background: var(--tone) }

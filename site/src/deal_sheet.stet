@@ -4,8 +4,11 @@ import widgets/dialog
 import ./calendar { Quarter, Week, date_name, last_week }
 import ./deals { Deal }
 import ./diary { events_until, promises_until }
+import ./effects { Odds }
+import ./fates { Move }
+import ./words { signed_dollars }
 
-pub view DealSheet(deal: Deal, week: Week, quarter: Quarter, on.close) {
+pub view DealSheet(deal: Deal, move: Move, odds: Odds, week: Week, quarter: Quarter, on.close) {
   <dialog.Sheet side={:right} aria-label={deal.account} on.close={on.close()}>
     <div class="story">
       <header>
@@ -17,6 +20,16 @@ pub view DealSheet(deal: Deal, week: Week, quarter: Quarter, on.close) {
           <Icon name={icons.x}/>
         </button>
       </header>
+      <h3>"How it moved {odds.forecaster.label.lower_ascii()}"</h3>
+      <dl class="steps">
+        for line in odds.lines_of(move) {
+          <div>
+            <dt class="keyed tone-{line.step.name}">"{line.step.label} "</dt>
+            <dd>{signed_dollars(line.amount)}</dd>
+          </div>
+        }
+        <div><dt>"Effect "</dt><dd>{signed_dollars(odds.effect(move))}</dd></div>
+      </dl>
       <h3>"When it was promised for"</h3>
       <Promises deal={deal} week={week} quarter={quarter}/>
       <h3>"What happened"</h3>

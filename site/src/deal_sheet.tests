@@ -67,6 +67,7 @@ test "a deal's history closes whenever Back changes the list behind it" {
     (css(".sinks .tone-won"), "enter"),
     (css("[aria-label^='Hana Sato:']"), "enter"),
     (role(:button, "Q3 2026"), "enter"),
+    (role(:button, "History’s forecast"), "enter"),
     (css("[aria-label^='Earlier snapshot']"), "left"),
     (css("[aria-label^='Later snapshot']"), "left"),
   )
@@ -96,4 +97,23 @@ test "the quarter's end doesn't strike through a date" {
   for date in ["Nov 13", "Dec 18"] {
     expect not tab.bounding_box(css(".promises .date", text: date)).overlaps(line)
   }
+}
+
+test "a deal's history gives its steps, other than those of $0, and its effect" {
+  (address, account, steps) = each(
+    ("/", "Elmstead Studios", "Shrank −$32,300, Lost −$96,900, Effect −$129,200"),
+    ("/?sink=shrank", "Elmstead Studios", "Shrank −$32,300, Lost −$96,900, Effect −$129,200"),
+    ("/?explain=history", "Elmstead Studios", "Shrank −$17,486, Lost −$52,460, Effect −$69,946"),
+    (
+      "/",
+      "Birchline Packaging",
+      "New deals +$32,400, Grew +$3,600, Changed stage +$15,000, Effect +$51,000",
+    ),
+    ("/", "Oakhurst Motors", "New deals +$17,400, Shrank −$6,750, Pushed out −$10,650, Effect $0"),
+    ("/?from=5&to=5", "Elmstead Studios", "Effect $0"),
+  )
+  tab = open_history(address, account)
+  expect tab.texts(css(".steps div")).join(", ") == steps
+  forecast = if address.contains("history") { "history’s forecast" } else { "the team’s figure" }
+  expect tab.is_visible("How it moved {forecast}")
 }

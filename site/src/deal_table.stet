@@ -30,11 +30,17 @@ pub view DealTable(deals: List<Deal>, moves: List<Move>, span: Span, filter: Fil
   live table =
     data_table.table(@rows, row => "{row.deal}", @columns, @query, on.query: @query = value)
 
-  // Back and Forward can change the list even while a deal's history is open over it.
+  // The other forecast has the same deals, so the switch keeps the page.
   task start_over {
     restart on span, filter
 
     @query.page = 1
+  }
+
+  // Back and Forward can change the list even while a deal's history is open over it.
+  task close_history {
+    restart on span, filter, odds
+
     @opened = none
   }
 
@@ -73,9 +79,11 @@ pub view DealTable(deals: List<Deal>, moves: List<Move>, span: Span, filter: Fil
     </data_table.Table>
     <data_table.Footer table={@table} class="paging"/>
   </section>
-  if @opened is some(position) {
+  if moves.first_where(other => other.deal == @opened) is some(move) {
     <DealSheet
-      deal={deals[position]}
+      deal={deals[move.deal]}
+      move={move}
+      odds={odds}
       week={span.to}
       quarter={span.quarter}
       on.close={@opened = none}

@@ -69,3 +69,12 @@ pub fn Odds.amount(self, step: Step, move: Move) -> Int {
 }
 
 pub fn Odds.effect(self, move: Move) -> Int { deal_steps.sum(step => @amount(step, move)) }
+
+pub data Line { key step: Step, amount: Int }
+
+// A deal's own steps, other than those of $0.
+pub fn Odds.lines_of(self, move: Move) -> List<Line> {
+  deal_steps
+    .map(step => Line { step, amount: @amount(step, move) })
+    .filter(line => line.amount != 0)
+}

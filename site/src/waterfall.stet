@@ -1,11 +1,9 @@
 // The steps from one Friday's forecast to another's, and whose they were.
 import ./deals { Owner }
-import ./effects { Odds, Step, deal_steps, odds_of }
+import ./effects { Line, Odds, deal_steps, odds_of }
 import ./fates { Move }
 import ./filters { Filter }
 import ./forecast { Forecast, Forecaster }
-
-pub data Line { key step: Step, amount: Int }
 
 // A forecast is rounded stage by stage, and a step deal by deal. `rounding` is what that leaves
 // over.

@@ -1,9 +1,9 @@
 // Draws what moved the forecast. The waterfall runs down the page, so that it fits a phone.
-import ./effects { Odds, odds_of, part_of }
+import ./effects { Line, Odds, odds_of, part_of }
 import ./fates { Move }
 import ./filters { Filter }
 import ./forecast { Forecast, Forecaster }
-import ./waterfall { Line, Waterfall, effects_by_owner, waterfall }
+import ./waterfall { Waterfall, effects_by_owner, waterfall }
 import ./words { dollars, signed_dollars }
 
 pub view WaterfallChart(
