@@ -215,6 +215,25 @@ pub fn Story.effect(self, odds: [(Int, Int)]) -> Int {
   }
 }
 
+pub const steps: List<Text> = [
+  "New deals", "Pulled in", "Grew", "Shrank", "Won", "Changed stage", "Pushed out", "Lost",
+]
+
+// A deal joins, is resized and meets its fate, and each of those changes what it counts for.
+pub fn Story.step(self, step: Text, odds: [(Int, Int)]) -> Int {
+  (joined, resized) = (weighed(@before, @stage, odds), weighed(@after, @stage, odds))
+  (fate, ended) = match @sink {
+    "Won" => ("Won", @after)
+    "Still expected" => ("Changed stage", weighed(@after, @final_stage, odds))
+    else => (@sink[..], 0)
+  }
+
+  if step == @source { return joined }
+  if step == "Grew" { return max(resized - joined, 0) }
+  if step == "Shrank" { return min(resized - joined, 0) }
+  if step == fate { ended - resized } else { 0 }
+}
+
 pub fn with_sign(amount: Int) -> Text {
   if amount == 0 { return "$0" }
   if amount < 0 { "−${(-amount).with_commas()}" } else { "+${amount.with_commas()}" }
