@@ -1,7 +1,7 @@
 // The list of the deals behind whatever has been clicked on, with the largest share first.
 import fields
 import ./deals { Deal, Dollars, Stage }
-import ./effects { Odds }
+import ./effects { Odds, effect_of }
 import ./fates { Move }
 import ./filters { Filter, chosen_deals, chosen_money }
 import ./flow { sink_of, source_of }
@@ -67,6 +67,10 @@ pub fn rows_of(deals: [Deal], moves: [Move], filter: Filter, odds: Odds) -> List
   claim result.sum(row => row.share) == chosen_money(filter, moves)
   claim result.size == chosen_deals(filter, moves)
 
+  // The heading's total has each chosen deal's whole effect.
+  claim result.sum(row => row.effect)
+    == moves.sum(move => if filter.share(move) > 0 { effect_of(move, odds) } else { 0 })
+
   // A deal is listed if any of its money was chosen, however little, and none is repeated.
   claim every position: Size {
     result.count(row => row.deal == position)
@@ -75,7 +79,9 @@ pub fn rows_of(deals: [Deal], moves: [Move], filter: Filter, odds: Odds) -> List
 
   claim every row in result {
     any move in moves {
-      describes(row, move, deals) and row.share == filter.share(move)
+      describes(row, move, deals)
+        and row.share == filter.share(move)
+        and row.effect == effect_of(move, odds)
     }
   }
 

@@ -73,6 +73,13 @@ pub data Filter {
 
 // Says whether the deal passes the small charts, whatever part of the flow chart is chosen.
 pub fn Filter.keeps(self, move: Move) -> Bool {
+  claim result == every group: Group {
+    if @has(group) { group.includes(move) }
+  }
+
+  prove if @owner is some(owner) { @has(:owner(owner)) }
+  prove if @stage is some(stage) { @has(:stage(stage)) }
+  prove if @delays is some(delays) { @has(:delays(delays)) }
   (@owner is none or @owner == move.owner)
     and (@stage is none or @stage == move.stage)
     and (@delays is none or @delays == delays_of(move.postponements))
@@ -86,9 +93,6 @@ pub fn Filter.share(self, move: Move) -> Int {
 
   claim result == if is_chosen { @part.share(move) } else { 0 }
 
-  prove if @owner is some(owner) { @has(:owner(owner)) }
-  prove if @stage is some(stage) { @has(:stage(stage)) }
-  prove if @delays is some(delays) { @has(:delays(delays)) }
   if @keeps(move) { @part.share(move) } else { 0 }
 }
 
@@ -150,6 +154,8 @@ pub fn Filter.has(self, group: Group) -> Bool {
 
 // The bars that have been clicked.
 pub fn Filter.groups(self) -> List<Group> {
+  claim result.is_empty() == (@owner is none and @stage is none and @delays is none)
+
   (owner_groups + stage_groups + delay_groups).filter(group => @has(group))
 }
 
