@@ -34,6 +34,7 @@ spec fn value_of(deals: [Deal], now: Snapshot, odds: Odds) -> Int {
 proof fn forecast_has_that_value(odds: Odds, deals: [Deal], now: Snapshot) {
   claim if forecast(deals, now) returns made { valued_at(odds, made) == value_of(deals, now, odds) }
 
+  // A forecast's claims are about the deals that were known, whose sums are the same.
   sums_ignore_the_future(deals, :discovery, now)
   sums_ignore_the_future(deals, :demo, now)
   sums_ignore_the_future(deals, :proposal, now)
@@ -80,6 +81,7 @@ proof fn last_deal_adds_its_value(odds: Odds, deals: [Deal], now: Snapshot) {
     - value_alone(deals[last], now, odds)
   claim 0 <= extra <= if deals[last].expected_at(now) is none { 0 } else { 1 }
 
+  // Of the four stages, only the deal's own changes.
   last_deal_adds_to_its_stage(:discovery, odds, deals, now)
   last_deal_adds_to_its_stage(:demo, odds, deals, now)
   last_deal_adds_to_its_stage(:proposal, odds, deals, now)
