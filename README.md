@@ -28,7 +28,8 @@ It's written in Stet, whose pages are experimental, and it has only been tried i
 - **Scroll down to the forecast** for the team's figure against history's, how each did in earlier
   quarters, and the arithmetic. It always covers the whole team, whatever has been clicked.
 
-On a narrow screen, the list of deals has fewer columns, and the flow chart has no third one.
+On a narrow screen, the list of deals has fewer columns, the flow chart has no third one, and the
+salespeople are under the waterfall.
 
 The dates, the selection and the switch (`explain=history`) are in the address, so a link shows
 someone else the same thing. A link gets week 0 only if it says 0. One such as `?to=3` or `?from=-4`
@@ -101,6 +102,8 @@ is their sum. Worth is at the deal's starting stage, unless another is named.
 - Choosing a salesperson, a stage or a number of postponements narrows the eight steps to those
   deals, and **All other deals** follows with the rest. The other amounts stay the whole team's.
   Choosing part of the flow chart changes no amount in the panel.
+- The waterfall's scale doesn't start at $0, or most steps would be too thin to see. A note says so,
+  and the two figures' bars have a break in them.
 - The salespeople are lowest first, with ties in order of name. A stage or postponements narrow
   their chart, and a salesperson doesn't.
 - In the list of deals, **Effect** is the deal's whole effect, whatever has been clicked. So the
@@ -118,8 +121,9 @@ drawn.
   outcome once that has come. "Expected", "won" and "postponed" are tied to the deal's entries too,
   and the proofs below build on them (`deals.stet`, `calendar.stet`).
 - **Each deal has exactly one fate.** A followed deal appears once and any other not at all, and its
-  fate and final size are those of the second snapshot. Its salesperson, postponements, starting size
-  and stage, where it came from and its place in the third column are proved too (`fates.stet`).
+  fate, final size and final stage are those of the second snapshot. Its salesperson, postponements,
+  starting size and stage, where it came from and its place in the third column are proved too
+  (`fates.stet`).
 - **Changes in size are shown separately.** A deal enters at its old size and reaches its fate at
   its new one. The difference is under Grew or Shrank, and none is under another fate. It equals
   the sum of a followed deal's weekly changes, even if the deal joined midway (`balance.stet`).
@@ -149,12 +153,23 @@ drawn.
 - **A forecast has no hindsight.** Its totals and close rates are just what they'd be with every
   later deal, entry and outcome erased. The track record uses those same forecasts, and only quarters
   that had ended (`forecast.stet`, `hindsight.stet`, `trials.stet`).
+- **The waterfall adds up,** for either forecast and any selection. The first figure, the steps and
+  Rounding come to exactly the second figure. Every step is there, in order, with the amount that's
+  described above, and Rounding is at most a dollar for each followed deal, either way
+  (`waterfall.stet`, `rounding.stet`).
+- **A deal has the same one fate in the waterfall as in the flow chart.** It adds to a step only if
+  it's under that step's label there. Won is never negative, and Lost is never positive. The steps in
+  its history are just those that aren't $0, and they add up to its effect (`effects.stet`).
+- **Each salesperson has just their own deals' effects,** and they're lowest first and then by name.
+  Each row of the list has its deal's whole effect, and those add up to the chosen deals'
+  (`waterfall.stet`, `deal_rows.stet`).
 
 ## What's only tested
 
-- That each view is given the right quarter, dates, target and selection, and shows what it's given.
-  That includes the table's pages and its search, which can hide rows of the proved list. Views are
-  only tried on the invented deals, so one that hid amounts smaller than any of theirs would pass.
+- That each view is given the right quarter, dates, target, forecast and selection, and shows what
+  it's given. That includes the table's sorting, and its pages and search, which can hide rows of the
+  proved list. Views are only tried on the invented deals, so one that hid amounts smaller than any
+  of theirs would pass.
 - The numbers that were chosen for the team's odds and the targets, the labels, the findings'
   sentences, the wording and other lines of a deal's history, and how money and dates are written.
 - Which quarters are marked "little history", and the wording of the line under the chart.
@@ -162,24 +177,29 @@ drawn.
   a sample of the often-postponed and the pushed-out deals (`every_history.tests`).
 - That each thumb's name has its date. No real screen reader has been tried.
 - That the layout's ribbons are drawn and cover their bars, and where everything else is placed.
+- That the waterfall's clicks, keys and switch work, that it fits a phone, and that its line for
+  Rounding is left out at $0.
 - That Tab reaches every tooltip, and that a deal's history closes when Back changes the list.
 
 `model.tests` is a plain second version of the rules, which calls none of the page's code. In each of
 the four quarters, `every_flow.tests` and `every_forecast.tests` compare the page with it: every
 week's forecasts, the flow for each week and from weeks 0 and 1 to each Friday, and for one pair of
-dates, the small charts and every row behind each ribbon. Other pairs of dates aren't all read back.
-The other page tests have fixed figures, so changing the invented deals means working those out
-again.
+dates, the small charts and every row behind each ribbon. `every_waterfall.tests` does so for what
+moved both forecasts, with three pairs of dates and five selections. Other pairs of dates aren't all
+read back. The other page tests have fixed figures, so changing the invented deals means working
+those out again.
 
 Nothing proves that a forecast is right, which is why the page shows each one's record.
 
 ## The code
 
 It's in site/src. The rules are in `calendar`, `deals`, `fates`, `flow`, `other_losses`, `filters`,
-`deal_rows`, `findings`, `diary`, `close_rates`, `latecomers`, `forecast` and `trials`, which is a
-good order to read them in. `company` invents the deals, and `app` puts the views together.
+`deal_rows`, `findings`, `diary`, `close_rates`, `latecomers`, `forecast`, `trials`, `effects` and
+`waterfall`, which is a good order to read them in. `company` invents the deals, and `app` puts the
+views together.
 
 The page uses Stet's look, data table, range slider, tabs, sheet, tooltips and icons. There's no part
 for charts, so those are drawn by hand. Ribbons have their own caption in place of a tooltip, which
 appears beside an element's box and so landed on the wrong ribbon. The quarter is picked with the
-look's segmented buttons and not with tabs, since it changes the whole page and not one panel.
+look's segmented buttons and not with tabs, since it changes the whole page and not one panel. So is
+the forecast to explain, which changes the list of deals too.
