@@ -22,11 +22,14 @@ It's written in Stet, whose pages are experimental, and it has only been tried i
   effect beside it. Its switch chooses the team's figure or history's forecast, for the list's
   "Effect" column too. "Clear", the dates and the quarter leave the switch alone. Clicking one of
   the first eight steps or a salesperson is the same as clicking it in the charts above, where
-  Changed stage is Still expected.
+  Changed stage is Still expected. While anything is chosen, this panel has its own "Clear", which
+  undoes every choice, as the one beside the small charts does.
 - **Click a deal** to see its steps and its effect, its history, and every date that it was promised
   for. A date there has its year unless that's the chosen quarter's.
 - **Scroll down to the forecast** for the team's figure against history's, how each did in earlier
   quarters, and the arithmetic. It always covers the whole team, whatever has been clicked.
+- **See how far off history has been** from the range around its forecast. That's at the top for the
+  second Friday, in the forecast chart as a band, and under the arithmetic in exact dollars.
 
 On a narrow screen, the list of deals has fewer columns, the flow chart has no third one, and the
 salespeople are under the waterfall.
@@ -77,6 +80,21 @@ since Stet's slider can't give a value in words.
   wins are latecomers.
 - The track record marks a quarter **little history** if its forecast had fewer than two earlier
   quarters to learn from.
+
+## The range around history's forecast
+
+- History's **miss** in a quarter is its forecast in the same week of that quarter, less what that
+  quarter won in the end.
+- The **worst miss** is the largest, high or low, and a tie goes to the newer quarter. It's taken
+  over every quarter that had finished by the forecast's own Friday, apart from those with little
+  history. So a past date's range knows nothing of later quarters, and week 0 counts the quarter that
+  ends that day. A quarter counts even if it's too old for the track record.
+- The **range** is history's forecast, give or take the worst miss, except that its low end stops at
+  what's been won. It must always contain history's forecast, and never go below what had been won.
+- With no quarter to go by, or a worst miss of $0, there's **no range**, and the band narrows to the
+  line. That's so in every week 13.
+- It covers the whole team, whatever has been clicked, and the team's figure has none. The page never
+  calls it likely or certain, since a quarter can end outside it.
 
 ## What moved the forecast
 
