@@ -15,6 +15,7 @@ import ./forecast { Forecaster, forecast }
 import ./forecast_chart { ForecastChart }
 import ./other_losses { other_losses }
 import ./picker { SnapshotPicker }
+import ./ranges { range_around }
 import ./summary { Summary }
 import ./track_record { TrackRecord }
 import ./waterfall_chart { WaterfallChart }
@@ -47,6 +48,9 @@ view Page(
   )
   live then = @forecasts[@span.from - @start]
   live now = @forecasts[@span.to - @start]
+  live ranges = @forecasts.map(made => range_around(made, @deals))
+  live range_then = @ranges[@span.from - @start]
+  live range_now = @ranges[@span.to - @start]
 
   fn pick(picked: Span) {
     (@from, @to) = (picked.earlier().number, picked.later().number)
@@ -70,7 +74,7 @@ view Page(
   </header>
   <SnapshotPicker key={@quarter} span={@span} on.pick={pick(value)}/>
   <main>
-    <Summary then={@then} now={@now} target={@quarter.target}/>
+    <Summary then={@then} now={@now} range={@range_now} target={@quarter.target}/>
     <div class="pair">
       <FlowChart
         moves={@moves}
@@ -101,7 +105,7 @@ view Page(
       <ForecastChart forecasts={@forecasts} span={@span} target={@quarter.target}/>
       <TrackRecord deals={@deals} now={@span.earlier()}/>
     </div>
-    <Workings then={@then} now={@now}/>
+    <Workings then={@then} now={@now} range_then={@range_then} range_now={@range_now}/>
     <footer>"The company, its people and its deals are all invented."</footer>
   </main>
   <tooltips.Tooltips

@@ -2,7 +2,9 @@
 import test_tabs { BrowserTab, css, open_tab }
 import ./company { invent_deals }
 import ./deals { Deal }
-import ./model { Outlook, day_of, end_of, in_brief, in_percent, outlook_in, week_of, won_by }
+import ./model {
+  Outlook, day_of, end_of, in_brief, in_percent, outlook_in, spread_in, week_of, won_by,
+}
 
 with test_tabs
 
@@ -58,6 +60,9 @@ fn against(target: Int, team: Int) -> Text {
   }
 }
 
+// Names the quarter that ends in this week.
+fn quarter_ending(week: Int) -> Text { "Q{week % 52 / 13 + 1} {2025 + week / 52}" }
+
 fn check_summary(tab: BrowserTab, deals: [Deal], from: Int, to: Int, end: Int, target: Int) {
   (then, now) = (outlook_in(deals, from, end), outlook_in(deals, to, end))
   moved = if now.team < then.team { "fell" } else { "rose" }
@@ -67,17 +72,24 @@ fn check_summary(tab: BrowserTab, deals: [Deal], from: Int, to: Int, end: Int, t
     "On {day_of(from)} the quarter looked {against(target, then.team)}. "
       + "By {day_of(to)} it was {against(target, now.team)}.",
   ]
-  expect tab.texts(css(".summary dt, .summary dd")) == [
-    "Won by {day_of(to)}",
-    in_brief(now.won),
-    "{in_percent(now.won, target)} of the {in_brief(target)} target",
-    "The team’s figure",
-    in_brief(now.team),
-    "{in_brief(then.team)} on {day_of(from)}",
-    "History’s forecast",
-    in_brief(now.history),
-    "{in_brief(then.history)} on {day_of(from)}",
-  ]
+  var range = List<Text>()
+  if spread_in(deals, to, end) is some(spread) {
+    range.push("Range {in_brief(spread.low)} to {in_brief(spread.high)}")
+  }
+
+  expect tab.texts(css(".summary dt, .summary dd"))
+    == [
+      "Won by {day_of(to)}",
+      in_brief(now.won),
+      "{in_percent(now.won, target)} of the {in_brief(target)} target",
+      "The team’s figure",
+      in_brief(now.team),
+      "{in_brief(then.team)} on {day_of(from)}",
+      "History’s forecast",
+      in_brief(now.history),
+    ]
+      + range
+      + ["{in_brief(then.history)} on {day_of(from)}"]
 }
 
 fn read_column(tab: BrowserTab, number: Int) -> List<Text> {
@@ -106,6 +118,17 @@ fn check_workings(tab: BrowserTab, deals: [Deal], week: Int, end: Int) {
     == in_dollars(made.lines.map(line => line.history) + [made.latecomers, made.won, made.history])
   expect read_column(tab, 6)
     == in_dollars(made.lines.map(line => line.team) + [0, made.won, made.team])
+
+  var range = List<Text>()
+  if spread_in(deals, week, end) is some(spread) {
+    amounts = in_dollars([spread.low, spread.high, spread.miss.abs()])
+    range.push(
+      "Range {amounts[0]} to {amounts[1]}. History’s worst miss in week {week + 13 - end} was "
+        + "{amounts[2]} {if spread.miss < 0 { "low" } else { "high" }}, in {quarter_ending(spread.ended)}."
+    )
+  }
+
+  expect tab.texts(css(".workings .range")) == range
 }
 
 fn verdict(said: Int, won: Int) -> Text {
@@ -120,7 +143,7 @@ fn check_track_record(tab: BrowserTab, deals: [Deal], week: Int, end: Int) {
     (made, won) = (outlook_in(deals, then, ended), won_by(deals, ended, ended))
     mark = if ended / 13 < 2 { " little history" } else { "" }
     lines += [
-      "Q{ended % 52 / 13 + 1} {2025 + ended / 52}{mark}",
+      "{quarter_ending(ended)}{mark}",
       "Team {verdict(made.team, won)}",
       "History {verdict(made.history, won)}",
       "Won {in_brief(won)}",

@@ -184,6 +184,25 @@ pub fn outlook_in(deals: [Deal], week: Int, end: Int) -> Outlook {
   }
 }
 
+// `miss` is history's worst, which was in the quarter that `ended` in that week.
+pub data Spread { low: Int, high: Int, miss: Int, ended: Int }
+
+pub fn spread_in(deals: [Deal], week: Int, end: Int) -> Spread? {
+  // It goes back a quarter at a time, and stops short of the first two.
+  var worst = 0, worst_ended = 0, back = 13
+  while end - back > 25 {
+    ended = end - back
+    miss = outlook_in(deals, week - back, ended).history - won_by(deals, ended, ended)
+    if miss.abs() > worst.abs() { (worst, worst_ended) = (miss, ended) }
+    back += 13
+  }
+
+  if worst == 0 { return none }
+  made = outlook_in(deals, week, end)
+  below = min(worst.abs(), made.history - made.won)
+  Spread { low: made.history - below, high: made.history + worst.abs(), miss: worst, ended: worst_ended }
+}
+
 // What the quarter had won by this week of it.
 pub fn won_by(deals: [Deal], week: Int, end: Int) -> Int {
   worth(deals, week, deal => is_won_between(deal, end - 13, week))

@@ -3,9 +3,13 @@ import ./calendar { Snapshot }
 import ./deals { Deal }
 import ./forecast { Forecast }
 import ./trials { Trial, trial_in }
+import ./words { roughly }
 
 // `worst` is the quarter that history missed by the most.
 pub data Range { low: Int, high: Int, worst: Trial }
+
+// As in "$3.91M to $4.48M".
+pub fn Range.in_brief(self) -> Text { "{roughly(@low)} to {roughly(@high)}" }
 
 pub fn range_around(made: Forecast, deals: [Deal]) -> Range? {
   worst = try worst_trial(deals, made.snapshot)

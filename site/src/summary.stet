@@ -1,8 +1,9 @@
 // The headline, and the quarter's main figures.
 import ./forecast { Forecast }
+import ./ranges { Range }
 import ./words { percent, roughly }
 
-pub view Summary(then: Forecast, now: Forecast, target: Int) {
+pub view Summary(then: Forecast, now: Forecast, range: Range?, target: Int) {
   <div class="summary">
     <hgroup>
       <h2>{headline(then, now)}</h2>
@@ -35,6 +36,7 @@ pub view Summary(then: Forecast, now: Forecast, target: Int) {
         label="History’s forecast"
         data-tip="What’s won, plus each expected deal at its stage’s real close rate, plus the usual latecomers"
         amount={now.by_history()}
+        range={range}
       >
         "{roughly(then.by_history())} on {then.snapshot.day_name()}"
       </Figure>
@@ -42,10 +44,11 @@ pub view Summary(then: Forecast, now: Forecast, target: Int) {
   </div>
 }
 
-view Figure(label: Str, amount: Int, children: view(), ...div) {
+view Figure(label: Str, amount: Int, range: Range? = none, children: view(), ...div) {
   <div tabindex="0" ...>
     <dt class="keyed">{label}</dt>
     <dd class="figure">{roughly(amount)}</dd>
+    if range is some(shown) { <dd class="range">"Range {shown.in_brief()}"</dd> }
     <dd>children()</dd>
   </div>
 }

@@ -5,3 +5,5 @@ hgroup { flex: 0 1 44rem }
 .odds span { flex: none; min-width: 1px; height: 0.5rem; background: var(--tone) }
 
 .workings :global(tr:has(.total)) { --row-background: var(--paper); font-weight: 700 }
+
+.range { margin-top: 0.75rem }

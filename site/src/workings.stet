@@ -2,8 +2,10 @@
 import fields
 import extra/data_table { column }
 import widgets/tabs
+import ./calendar { Snapshot, quarter_name }
 import ./close_rates { CloseRate }
 import ./forecast { Forecast }
+import ./ranges { Range }
 import ./words { dollars, percent }
 
 type End = earlier | later
@@ -35,9 +37,10 @@ fn rows_of(made: Forecast) -> List<Row> {
   rows
 }
 
-pub view Workings(then: Forecast, now: Forecast) {
+pub view Workings(then: Forecast, now: Forecast, range_then: Range?, range_now: Range?) {
   var shown = End.earlier
   live made = if @shown == :earlier { then } else { now }
+  live range = if @shown == :earlier { range_then } else { range_now }
 
   <section class="panel workings">
     <header>
@@ -62,7 +65,10 @@ pub view Workings(then: Forecast, now: Forecast) {
         }
       </tabs.Tabs>
     </header>
-    <tabs.Panel id="workings"><StageTable made={@made}/></tabs.Panel>
+    <tabs.Panel id="workings">
+      <StageTable made={@made}/>
+      if @range is some(range) { <p class="range">{describe(range, @made.snapshot)}</p> }
+    </tabs.Panel>
   </section>
 }
 
@@ -99,6 +105,13 @@ view Odds(team_percent: Int, rate: CloseRate) {
       if rate.seen == 0 { "History –" } else { "History {percent(rate.won, rate.seen)}" }
     </p>
   </div>
+}
+
+fn describe(range: Range, now: Snapshot) -> Text {
+  miss = range.worst.miss()
+  side = if miss > 0 { "high" } else { "low" }
+  "Range {dollars(range.low)} to {dollars(range.high)}. History’s worst miss in week {now.number} "
+    + "was {dollars(miss.abs())} {side}, in {quarter_name(range.worst.quarter)}."
 }
 
 fn record(rate: CloseRate) -> Text {

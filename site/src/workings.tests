@@ -42,3 +42,34 @@ test "a stage with no history has a dash, and one whose deals all failed has 0%"
   expect tab.texts(css(".odds .tone-history"))
     == ["History 0%", "History 0%", "History 2%", "History 20%"]
 }
+
+fn read_range(tab: BrowserTab) -> Text { tab.texts(css(".workings .range")).join(" | ") }
+
+test "the range is the chosen tab's, in exact dollars, whatever has been clicked" {
+  tab = open_tab(each("/", "/?explain=history&owner=marcus&sink=lost"))
+  expect read_range(tab)
+    == "Range $3,887,765 to $5,516,029. History’s worst miss in week 5 was $814,132 high, in Q2 2026."
+  tab.click("As of Dec 11")
+  expect read_range(tab)
+    == "Range $3,912,964 to $4,476,036. History’s worst miss in week 11 was $281,536 low, in Q1 2026."
+}
+
+test "the worst miss can be in a quarter that the track record doesn't show" {
+  tab = open_tab("/?from=10")
+  expect read_range(tab)
+    == "Range $3,908,801 to $4,641,301. History’s worst miss in week 10 was $366,250 low, in Q3 2025."
+  expect tab.texts(css(".trial h3")) == ["Q3 2026", "Q2 2026", "Q1 2026"]
+}
+
+// Q2 2025 was $2,867,000 low in week 0.
+test "the worst miss isn't in a quarter that had little history" {
+  expect read_range(open_tab("/?from=0"))
+    == "Range $3,384,330 to $5,954,206. History’s worst miss in week 0 was $1,284,938 high, in Q4 2025."
+}
+
+test "a quarter's last week has no range" {
+  tab = open_tab("/?quarter=q2")
+  expect read_range(tab).starts_with("Range $")
+  tab.click("As of Jun 26")
+  expect read_range(tab) == ""
+}
