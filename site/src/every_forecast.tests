@@ -19,10 +19,11 @@ fn depth(amount: Int, ceiling: Int) -> F64 {
 
 fn fraction(part: Int, whole: Int) -> F64 { (100.0 * F64(part) / F64(whole)).round_to(1) }
 
-test "each quarter's chart has its own target, and each week's own forecasts" {
+test "each quarter's chart has its own target, and each week's own forecasts and range" {
   (quarter, target, weeks) = quarters[each(0..4)]
   deals = invent_deals()
   outlooks = List.filled_by(weeks + 1, i => outlook_in(deals, week_of(quarter, i), end_of(quarter)))
+  spreads = List.filled_by(weeks + 1, i => spread_in(deals, week_of(quarter, i), end_of(quarter)))
   tab = open_tab("/?quarter=q{quarter % 4 + 1}")
   tab.click("Q{quarter} 2026")
 
@@ -42,7 +43,9 @@ test "each quarter's chart has its own target, and each week's own forecasts" {
       (left, top) = (fraction(i, 13), depth([made.team, made.history, made.won][column], ceiling))
       figures =
         "team {in_brief(made.team)}, history {in_brief(made.history)}, won {in_brief(made.won)}"
-      marks = "[aria-label='{day_of(week_of(quarter, i))}: {figures}']"
+      ending = spreads[i].map(spread => ", range {in_brief(spread.low)} to {in_brief(spread.high)}")
+        else ""
+      marks = "[aria-label='{day_of(week_of(quarter, i))}: {figures}{ending}']"
       expect style(tab, marks) == "left: {left}%;"
       expect style(tab, "{marks} .tone-{series}") == "top: {top}%;"
       points.push("{left},{top}")
@@ -50,6 +53,17 @@ test "each quarter's chart has its own target, and each week's own forecasts" {
 
     expect tab.attribute(css("polyline.tone-{series}"), "points") == points.join(" ")
   }
+
+  var upper = List<Text>(), lower = List<Text>()
+  for i, made in outlooks {
+    (low, high) =
+      spreads[i].map(spread => (spread.low, spread.high)) else (made.history, made.history)
+    expect 0 <= low and high <= ceiling
+    upper.push("{fraction(i, 13)},{depth(high, ceiling)}")
+    lower.insert(0, "{fraction(i, 13)},{depth(low, ceiling)}")
+  }
+
+  expect tab.attribute(css("polygon.band"), "points") == (upper + lower).join(" ")
 }
 
 fn against(target: Int, team: Int) -> Text {

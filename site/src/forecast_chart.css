@@ -1,6 +1,8 @@
 .legend { display: flex; flex-wrap: wrap; gap: 0 1rem; margin: 0.25rem 0 0; padding: 0; list-style: none }
 .legend li { margin: 0; font-size: 0.8rem }
 .dashed::before { width: 1.3em; height: 0.45em; border-top: 2px dashed var(--muted-foreground); background: none }
+.band { --pale: color-mix(in srgb, var(--tone) 14%, transparent); fill: var(--pale) }
+.band::before { width: 1.3em; background: var(--pale) }
 
 .plot {
   position: relative;

@@ -1,6 +1,7 @@
-// Both forecasts, week by week, against the target.
+// Both forecasts, week by week, against the target, with a band for history's range.
 import ./calendar { Snapshot, Span, weeks_in_quarter }
 import ./forecast { Forecast }
+import ./ranges { Range }
 import ./words { roughly }
 
 const million = 1_000_000
@@ -19,9 +20,9 @@ fn Series.amount(self, made: Forecast) -> Int {
   }
 }
 
-pub view ForecastChart(forecasts: List<Forecast>, span: Span, target: Int) {
-  live highest = forecasts.map(made => max(made.by_team(), made.by_history())).max() else 0
-  live ceiling = max(@highest, target).ceil_div(million) * million
+// `ranges` has a place for each of the forecasts.
+pub view ForecastChart(forecasts: List<Forecast>, ranges: List<Range?>, span: Span, target: Int) {
+  live ceiling = ceiling_over(forecasts, ranges, target)
 
   <section class="panel" id="forecast">
     <header>
@@ -31,6 +32,7 @@ pub view ForecastChart(forecasts: List<Forecast>, span: Span, target: Int) {
       </hgroup>
       <ul class="legend">
         for series in Series.all { <li class="keyed tone-{series.name}">{series.label}</li> }
+        <li class="keyed band tone-history">"History’s range"</li>
         <li class="keyed dashed">"Target, {roughly(target)}"</li>
       </ul>
     </header>
@@ -55,18 +57,22 @@ pub view ForecastChart(forecasts: List<Forecast>, span: Span, target: Int) {
         </span>
       }
       <svg viewBox="0 0 100 100" preserveAspectRatio="none" aria-hidden="true">
+        <polygon class="band tone-history" points={band_points(forecasts, ranges, @ceiling)}/>
         for series in Series.all {
           <polyline class="tone-{series.name}" points={points(series, forecasts, @ceiling)}/>
         }
       </svg>
-      for made in forecasts { <WeekMarks made={made} ceiling={@ceiling}/> }
+      for i, made in forecasts {
+        <WeekMarks made={made} range={ranges[i]} ceiling={@ceiling}/>
+      }
     </div>
   </section>
 }
 
-view WeekMarks(made: Forecast, ceiling: Int) {
+view WeekMarks(made: Forecast, range: Range?, ceiling: Int) {
   figures = Series.all.map(series => "{series.name} {roughly(series.amount(made))}")
-  label = "{made.snapshot.day_name()}: {figures.join(", ")}"
+  ending = if range is some(shown) { ", range {shown.in_brief()}" } else { "" }
+  label = "{made.snapshot.day_name()}: {figures.join(", ")}{ending}"
 
   <div
     class="week"
@@ -82,8 +88,30 @@ view WeekMarks(made: Forecast, ceiling: Int) {
   </div>
 }
 
+// The top of the plot, which is the first whole million with room for all that's drawn.
+fn ceiling_over(forecasts: [Forecast], ranges: [Range?], target: Int) -> Int {
+  lines = forecasts.map(made => max(made.by_team(), made.by_history())).max() else 0
+  band = ranges.filter_map(range => range?.high).max() else 0
+  max(max(lines, band), target).ceil_div(million) * million
+}
+
 fn points(series: Series, forecasts: [Forecast], ceiling: Int) -> Text {
-  forecasts.map(made => "{across(made.snapshot)},{down(series.amount(made), ceiling)}").join(" ")
+  forecasts.map(made => point(made.snapshot, series.amount(made), ceiling)).join(" ")
+}
+
+// Goes along the high ends and back along the low ones. With no range, both are on history's line.
+fn band_points(forecasts: [Forecast], ranges: [Range?], ceiling: Int) -> Text {
+  var highs = List<Text>(), lows = List<Text>()
+  for i, made in forecasts {
+    highs.push(point(made.snapshot, ranges[i]?.high else made.by_history(), ceiling))
+    lows.push(point(made.snapshot, ranges[i]?.low else made.by_history(), ceiling))
+  }
+
+  (highs + lows.reversed()).join(" ")
+}
+
+fn point(snapshot: Snapshot, amount: Int, ceiling: Int) -> Text {
+  "{across(snapshot)},{down(amount, ceiling)}"
 }
 
 // These two give a place in the plot, as percentages from its top left corner.

@@ -1,11 +1,16 @@
-import test_tabs { BrowserTab, css, open_tab }
+import test_tabs { BrowserTab, css, open_tab, wait }
+import ./trials { Trial }
 
 with test_tabs
 
+fn tops_of(tab: BrowserTab, shape: Str) -> List<F64> {
+  drawn = tab.attribute(css(shape), "points") else panic("there's no such shape")
+  drawn.words().list().filter_map(point => (try point.cut(',').1).to_float())
+}
+
 // Reads a line back as millions of dollars, from a plot that goes up to $7M.
 fn heights(tab: BrowserTab, series: Str) -> Text {
-  drawn = tab.attribute(css("polyline.tone-{series}"), "points") else panic("there's no such line")
-  tops = drawn.words().list().filter_map(point => (try point.cut(',').1).to_float())
+  tops = tops_of(tab, "polyline.tone-{series}")
   tops.map(top => ((100.0 - top) * 0.07).to_fixed(1)).join(" ")
 }
 
@@ -15,10 +20,58 @@ test "each line is drawn from its own figures" {
   expect heights(tab, "history") == "4.7 4.5 4.6 4.9 4.8 4.7 4.8 4.7 4.6 4.5 4.3 4.2"
   expect heights(tab, "won") == "0.0 0.1 0.6 1.2 1.5 1.9 2.4 2.8 3.2 3.3 3.5 3.7"
   expect tab.attribute(
-    css("[aria-label='Nov 13: team $6.12M, history $4.71M, won $2.78M']"),
+    css("[aria-label='Nov 13: team $6.12M, history $4.71M, won $2.78M, range $4.16M to $5.25M']"),
     "style",
   ) == "left: 53.8%;"
   expect tab.attribute(css(".target"), "style") == "top: 31.43%;"
+}
+
+// The tops of the band's two edges on each Friday, as percentages.
+fn band_edges(tab: BrowserTab) -> List<(F64, F64)> {
+  tops = tops_of(tab, "polygon.band")
+  List.filled_by(tops.size / 2, i => (tops[i], tops[tops.size - 1 - i]))
+}
+
+test "the target is inside the band until Nov 27, and above it afterward, whatever was clicked" {
+  tab = open_tab(each("/", "/?explain=history&owner=marcus&sink=lost"))
+  expect tab.texts(css(".legend .band")) == ["History’s range"]
+  expect tab.attribute(css(".target"), "style") == "top: 31.43%;"
+  edges = band_edges(tab)
+  expect edges.size == 12
+  expect edges[..10].all(((high, low)) => high < 31.43 < low)
+  expect edges[10..].all(((high, _)) => 31.43 < high)
+
+  // On Oct 30 it runs from $5,516,029 down to $3,887,765.
+  expect edges[5] == (21.2, 44.46)
+}
+
+test "with no range, the band narrows to the line" {
+  tab = open_tab("/?quarter=q2")
+  line = tops_of(tab, "polyline.tone-history")
+  expect band_edges(tab)[13] == (line[13], line[13])
+}
+
+// No band of the invented deals gets that high.
+test "the plot grows to hold a band that's above the lines and the target" {
+  snapshot = Snapshot { quarter: 3, number: 1 }
+  made = Forecast { snapshot, won: 900_000, stages: [], past_latecomers: 0 }
+  worst = Trial { quarter: 2, by_team: 0, by_history: 0, won: 100_001 }
+  expect ceiling_over([made], [none], 800_000) == 1_000_000
+  expect ceiling_over([made], [Range { low: 900_000, high: 1_000_001, worst }], 800_000)
+    == 2_000_000
+}
+
+test "a week's tooltip ends with its range, and fits a phone" {
+  tab = open_tab("/")
+  tab.resize(each(320, 1280), 800)
+  tab.focus(css("[aria-label^='Nov 6:']"))
+  tab.press("tab")
+  wait(1s)
+  expect tab.texts(css(".tip"))
+    == ["Nov 13: team $6.12M, history $4.71M, won $2.78M, range $4.16M to $5.25M"]
+  (tip, page) = (tab.bounding_box(css(".tip")), tab.bounding_box(css("html")))
+  expect 0.0 <= tip.x and tip.x + tip.width <= page.width
+  expect not tab.overflows_horizontally(css(".tip"))
 }
 
 test "the weeks between the snapshots are shaded" {
