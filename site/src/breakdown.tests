@@ -41,7 +41,7 @@ test "clicking a bar filters the other charts, and lights its share of the ribbo
   // His $946k of $7,805k is 7.76 high.
   expect tab.attribute(css(".into-sinks .lit"), "d")
     == "M0 24.59 C50 24.59 50 40.83 100 40.83 L100 48.59 C50 48.59 50 32.35 0 32.35 Z"
-  tab.click("Clear")
+  tab.click(css(".breakdown button", text: "Clear"))
   expect tab.address() == "/" and not tab.is_visible("Clear")
 }
 

@@ -1,4 +1,10 @@
-#moved { --label: 8rem; --amount: 5rem; --row: 1.75rem }
+#moved { --label: 8rem; --amount: 5rem; --row: 1.75rem; outline: none }
+
+/* "Clear" has its room even while it's hidden, so that nothing moves when it appears. */
+#moved > header { display: grid; grid-template-columns: minmax(0, 1fr) 4.75rem auto; column-gap: 0.5rem }
+.clear { grid-area: 1 / 2; justify-self: end }
+.segmented { grid-area: 1 / 3 }
+
 .sides { display: grid; grid-template-columns: minmax(0, 2fr) minmax(19rem, 1fr); gap: 0.75rem 2.5rem }
 .salespeople { --label: 6rem }
 
@@ -57,6 +63,12 @@ li:first-child .joint { display: none }
 
   /* This keeps room for "All other deals", so that a salesperson stays under the finger that chose them. */
   .waterfall:not(:has(.tone-other_deals)) { padding-bottom: var(--row) }
+}
+
+@media (width < 44rem) {
+  #moved > header { position: relative; display: flex; flex-direction: column }
+  h2 { padding-right: 4.75rem }
+  .clear { position: absolute; top: 0; right: 0 }
 }
 
 @media (width < 30rem) {

@@ -1,4 +1,5 @@
 // Draws what moved the forecast. The waterfall runs down the page, so that it fits a phone.
+import icons { Icon }
 import ./effects { Line, Odds, odds_of, part_of }
 import ./fates { Move }
 import ./filters { Filter }
@@ -18,7 +19,7 @@ pub view WaterfallChart(
   live levels = levels_of(@made)
   live scale = scale_around(@levels)
 
-  <section class="panel" id="moved">
+  <section class="panel" id="moved" tabindex="-1">
     <header>
       <hgroup>
         <h2>"What moved the forecast"</h2>
@@ -26,6 +27,11 @@ pub view WaterfallChart(
           "Each deal counts at its stage’s odds, so a win adds only what wasn’t counted on. Click a step to list its deals."
         </p>
       </hgroup>
+      if filter != Filter {} {
+        <button class="small clear" on.click={on.filter(Filter {})}>
+          <Icon name={icons.x}/>"Clear"
+        </button>
+      }
       <div class="segmented" role="group" aria-label="Forecast to explain">
         for choice in Forecaster.all {
           <button aria-pressed={choice == @forecaster} on.click={@forecaster = choice}>

@@ -45,8 +45,38 @@ test "history's own steps and Rounding stay the whole team's, and Clear leaves t
   tab = open_tab("/?explain=history&owner=marcus")
   expect lines(tab)[0] == by_history[0] and lines(tab)[5] == "Won +$86,069"
   expect lines(tab)[9] == "All other deals +$79,130" and lines(tab)[10..] == by_history[9..]
-  tab.click("Clear")
+  tab.click(css(".breakdown button", text: "Clear"))
   expect lines(tab) == by_history
+}
+
+test "the panel's own Clear undoes every choice, leaves the switch alone, and then goes" {
+  tab = open_tab("/?explain=history&owner=marcus&sink=lost")
+  tab.click(css("#moved button", text: "Clear"))
+  expect tab.address() == "/?explain=history" and lines(tab) == by_history
+  expect not tab.is_visible("Clear") and tab.is_focused(css("#moved"))
+  expect tab.texts(css("#deals hgroup p"))
+    == ["All the money: $7,805k in 121 deals", "Effect on history’s forecast: −$154,419"]
+}
+
+test "any one choice brings Clear, including one that changes no amount in the panel" {
+  choice = each("source=grew", "sink=won", "detail=rival", "owner=tom", "stage=demo", "delays=once")
+  tab = open_tab("/?from=2&{choice}")
+  tab.press_in(css("#moved button", text: "Clear"), "enter")
+  expect tab.address() == "/?from=2"
+}
+
+test "Clear fits in the heading, and moves no step when it appears" {
+  set_time_limit(2m)
+  tab = open_tab("/")
+  lost = "Lost −$1,199,200"
+  for width in [320, 390, 704, 1280] {
+    tab.resize(width, 800)
+    depth = tab.bounding_box(lost).y - tab.bounding_box(css("#moved")).y
+    tab.click(lost)
+    expect (tab.bounding_box(lost).y - tab.bounding_box(css("#moved")).y - depth).abs() < 1.0
+    expect not tab.overflows_horizontally(css("#moved"))
+    tab.click(css("#moved button", text: "Clear"))
+  }
 }
 
 test "a whole quarter is explained, and new dates leave the switch alone" {
