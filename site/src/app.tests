@@ -13,7 +13,8 @@ test "the page opens on the last six weeks" {
   ]
   expect tab.texts(css(".summary .tone-won dd")) == ["$3.73M", "78% of the $4.80M target"]
   expect tab.texts(css(".summary .tone-team dd")) == ["$4.25M", "$6.44M on Oct 30"]
-  expect tab.texts(css(".summary .tone-history dd")) == ["$4.19M", "Range $3.91M to $4.48M", "$4.70M on Oct 30"]
+  expect tab.texts(css(".summary .tone-history dd"))
+    == ["$4.19M", "Range $3.91M to $4.48M", "$4.70M on Oct 30"]
 }
 
 test "the slider and the lists follow each other, and a reload keeps the choice" {

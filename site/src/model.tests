@@ -200,7 +200,12 @@ pub fn spread_in(deals: [Deal], week: Int, end: Int) -> Spread? {
   if worst == 0 { return none }
   made = outlook_in(deals, week, end)
   below = min(worst.abs(), made.history - made.won)
-  Spread { low: made.history - below, high: made.history + worst.abs(), miss: worst, ended: worst_ended }
+  Spread {
+    low: made.history - below,
+    high: made.history + worst.abs(),
+    miss: worst,
+    ended: worst_ended,
+  }
 }
 
 // What the quarter had won by this week of it.
