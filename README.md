@@ -32,7 +32,8 @@ It's written in Stet, whose pages are experimental, and it has only been tried i
   second Friday, in the forecast chart as a band, and under the arithmetic in exact dollars.
 
 On a narrow screen, the list of deals has fewer columns, the flow chart has no third one, and the
-salespeople are under the waterfall.
+salespeople are under the waterfall. Stet's tooltips don't open at a touch, so on a phone, pick a
+Friday to read its figures and its range.
 
 The dates, the selection and the switch (`explain=history`) are in the address, so a link shows
 someone else the same thing. A link gets week 0 only if it says 0. One such as `?to=3` or `?from=-4`
@@ -171,6 +172,10 @@ drawn.
 - **A forecast has no hindsight.** Its totals and close rates are just what they'd be with every
   later deal, entry and outcome erased. The track record uses those same forecasts, and only quarters
   that had ended (`forecast.stet`, `hindsight.stet`, `trials.stet`).
+- **A range always contains history's forecast, and never goes below what had been won.** Its ends,
+  its worst miss and that miss's quarter are as described above, ties included, and there's no range
+  just when no quarter that counts had a miss. The misses come from those same forecasts, in quarters
+  that had ended by the range's Friday (`ranges.stet`).
 - **The waterfall adds up,** for either forecast and any selection. The first figure, the steps and
   Rounding come to exactly the second figure. Every step is there, in order, with the amount that's
   described above, and Rounding is at most a dollar for each followed deal, either way
@@ -184,10 +189,10 @@ drawn.
 
 ## What's only tested
 
-- That each view is given the right quarter, dates, target, forecast and selection, and shows what
-  it's given. That includes the table's sorting, and its pages and search, which can hide rows of the
-  proved list. Views are only tried on the invented deals, so one that hid amounts smaller than any
-  of theirs would pass.
+- That each view is given the right quarter, dates, target, forecast, range and selection, and shows
+  what it's given. That includes the table's sorting, and its pages and search, which can hide rows
+  of the proved list. Views are only tried on the invented deals, so one that hid amounts smaller
+  than any of theirs would pass.
 - The numbers that were chosen for the team's odds and the targets, the labels, the findings'
   sentences, the wording and other lines of a deal's history, and how money and dates are written.
 - Which quarters are marked "little history", and the wording of the line under the chart.
@@ -195,26 +200,29 @@ drawn.
   a sample of the often-postponed and the pushed-out deals (`every_history.tests`).
 - That each thumb's name has its date. No real screen reader has been tried.
 - That the layout's ribbons are drawn and cover their bars, and where everything else is placed.
-- That the waterfall's clicks, keys and switch work, that it fits a phone, and that its line for
-  Rounding is left out at $0.
+- That the waterfall's clicks, keys, switch and "Clear" work, that it fits a phone, and that its line
+  for Rounding is left out at $0.
+- That the band follows the ranges, fits inside the chart and narrows to the line, and how a range
+  and its worst miss are worded.
 - That Tab reaches every tooltip, and that a deal's history closes when Back changes the list.
 
 `model.tests` is a plain second version of the rules, which calls none of the page's code. In each of
 the four quarters, `every_flow.tests` and `every_forecast.tests` compare the page with it: every
-week's forecasts, the flow for each week and from weeks 0 and 1 to each Friday, and for one pair of
-dates, the small charts and every row behind each ribbon. `every_waterfall.tests` does so for what
-moved both forecasts, with three pairs of dates and five selections. Other pairs of dates aren't all
-read back. The other page tests have fixed figures, so changing the invented deals means working
+week's forecasts and range, the flow for each week and from weeks 0 and 1 to each Friday, and for one
+pair of dates, the small charts and every row behind each ribbon. `every_waterfall.tests` does so for
+what moved both forecasts, with three pairs of dates and five selections. Other pairs of dates aren't
+all read back. The other page tests have fixed figures, so changing the invented deals means working
 those out again.
 
-Nothing proves that a forecast is right, which is why the page shows each one's record.
+Nothing proves that a forecast is right, which is why the page shows each one's record. Nor does
+anything prove that a quarter will end inside its range.
 
 ## The code
 
 It's in site/src. The rules are in `calendar`, `deals`, `fates`, `flow`, `other_losses`, `filters`,
-`deal_rows`, `findings`, `diary`, `close_rates`, `latecomers`, `forecast`, `trials`, `effects` and
-`waterfall`, which is a good order to read them in. `company` invents the deals, and `app` puts the
-views together.
+`deal_rows`, `findings`, `diary`, `close_rates`, `latecomers`, `forecast`, `trials`, `ranges`,
+`effects` and `waterfall`, which is a good order to read them in. `company` invents the deals, and
+`app` puts the views together.
 
 The page uses Stet's look, data table, range slider, tabs, sheet, tooltips and icons. There's no part
 for charts, so those are drawn by hand. Ribbons have their own caption in place of a tooltip, which
