@@ -132,38 +132,40 @@ is their sum. Worth is at the deal's starting stage, unless another is named.
 ## What's proved
 
 These hold for any deals and any two snapshots of a quarter, including its week 0, and not just the
-invented ones. They're about calls that return, so a sum too large for 64 bits would be a panic and
-not a wrong answer. Each proof stops at the values that a view is given, and none says what's
-drawn.
+invented ones. A sum too large for 64 bits would give an error, and not a wrong answer.
+
+The proofs cover the numbers as they're worked out. Putting each one in the right place on the
+screen, as text or as a bar, is only tested. For example, a deal's sizes before and after are proved,
+but only tests check that the list writes each in its own column.
 
 - **A snapshot shows a deal as it stood that week:** its size, stage and close date, and its own
-  outcome once that has come. "Expected", "won" and "postponed" are tied to the deal's entries too,
-  and the proofs below build on them (`deals.stet`, `calendar.stet`).
+  outcome once that has come. Whether it was expected, won or postponed follows from those weekly
+  records, as described above (`deals.stet`, `calendar.stet`).
 - **Each deal has exactly one fate.** A followed deal appears once and any other not at all, and its
-  fate, final size and final stage are those of the second snapshot. Its salesperson, postponements,
-  starting size and stage, where it came from and its place in the third column are proved too
-  (`fates.stet`).
+  fate, final size and final stage are those of the second snapshot. It also has the right
+  salesperson, postponements, starting size and stage, and the right labels in the flow chart's first
+  and third columns (`fates.stet`).
 - **Changes in size are shown separately.** A deal enters at its old size and reaches its fate at
-  its new one. The difference is under Grew or Shrank, and none is under another fate. It equals
-  the sum of a followed deal's weekly changes, even if the deal joined midway (`balance.stet`).
-- **The totals agree.** What goes into the chart comes out, the ribbons' money adds up to their
-  bars', and the third column adds up to each fate. Every bar of the first two columns matches a
-  total that's worked out straight from the deals' snapshots, and the layout leaves out no ribbon
-  that has money (`balance.stet`, `flow_layout.stet`).
+  its new one. The difference is under Grew or Shrank, and none is under another fate. That
+  difference is the sum of its weekly changes, even if it joined midway (`balance.stet`).
+- **The totals agree.** What goes into the flow chart comes out, each bar is the sum of its ribbons,
+  and the third column adds up to each fate. Every bar of the first two columns matches a total
+  that's worked out straight from the snapshots, and no ribbon that has money is left out. The sum
+  that's written under the chart is only tested (`balance.stet`, `flow_layout.stet`).
 - **From week 0, Won is exactly what the quarter had won** by the second snapshot (`balance.stet`).
 - **Each loss is counted once.** A deal that was lost between the snapshots is under Lost or in the
   line below the chart, and never both. Together they have all of those deals, at their final sizes,
   and no others (`other_losses.stet`).
-- **The small charts add up to what was clicked,** in money and in deals, leaving aside any click in
-  that chart itself. Each bar has just its own deals, and its colored pieces add up to it
-  (`filters.stet`, `subtotals.stet`).
+- **The small charts add up to what was clicked,** in money and in deals, except that a click in a
+  small chart doesn't narrow that same chart. Each bar has just its own deals, and its colored pieces
+  add up to it (`filters.stet`, `subtotals.stet`).
 - **The list of deals is complete, and adds up to what was clicked.** A deal with any of that money
   is in it once, with its own figures, and the largest share is first (`deal_rows.stet`).
-- **No finding is dropped,** however small. Each has the right amounts, and names no salesperson or
-  stage while another had more (`findings.stet`).
+- **No finding is dropped,** however small. The findings are the cards under the flow chart. Each has
+  the right amounts, and names no salesperson or stage while another had more (`findings.stet`).
 - **A deal's history stops at the second snapshot.** It has as many postponements as the deal's row,
-  has a line for a win or a loss just when there was one, and leaves out no promised date
-  (`diary.stet`).
+  has a line for a win or a loss just when there was one, and leaves out no promised date. Each
+  line's own date and words are only tested (`diary.stet`).
 - **Both forecasts are worked out as described above.** Each stage's expected money is taken at the
   team's odds or at its close rate, and rounded down to a dollar. The close rates and the allowance
   count the right deals, and no past win is in both. Neither forecast is less than what's been won,
@@ -172,20 +174,20 @@ drawn.
 - **A forecast has no hindsight.** Its totals and close rates are just what they'd be with every
   later deal, entry and outcome erased. The track record uses those same forecasts, and only quarters
   that had ended (`forecast.stet`, `hindsight.stet`, `trials.stet`).
-- **A range always contains history's forecast, and never goes below what had been won.** Its ends,
-  its worst miss and that miss's quarter are as described above, ties included, and there's no range
-  just when no quarter that counts had a miss. The misses come from those same forecasts, in quarters
-  that had ended by the range's Friday (`ranges.stet`).
+- **A range always contains history's forecast, and never goes below what had been won.** Its ends
+  and its worst miss are as described above, and a tie goes to the newer quarter. It goes only by
+  quarters that had ended by its Friday, and not by those with little history. There's a range if
+  history missed in any of them, and otherwise there's none (`ranges.stet`).
 - **The waterfall adds up,** for either forecast and any selection. The first figure, the steps and
   Rounding come to exactly the second figure. Every step is there, in order, with the amount that's
   described above, and Rounding is at most a dollar for each followed deal, either way
   (`waterfall.stet`, `rounding.stet`).
 - **A deal has the same one fate in the waterfall as in the flow chart.** It adds to a step only if
-  it's under that step's label there. Won is never negative, and Lost is never positive. The steps in
-  its history are just those that aren't $0, and they add up to its effect (`effects.stet`).
-- **Each salesperson has just their own deals' effects,** and they're lowest first and then by name.
-  Each row of the list has its deal's whole effect, and those add up to the chosen deals'
-  (`waterfall.stet`, `deal_rows.stet`).
+  it's under that step's label there. Won is never negative, and Lost is never positive. Its history
+  has every step that isn't $0 and no other, and they add up to its effect (`effects.stet`).
+- **Each salesperson has just their own deals' effects.** The salespeople are lowest first, and then
+  by name. Each row of the list has its deal's whole effect, and the rows add up to the effect of all
+  the chosen deals (`waterfall.stet`, `deal_rows.stet`).
 
 ## What's only tested
 
@@ -193,8 +195,10 @@ drawn.
   what it's given. That includes the table's sorting, and its pages and search, which can hide rows
   of the proved list. Views are only tried on the invented deals, so one that hid amounts smaller
   than any of theirs would pass.
+- The headline's rise or fall, the gap to the target, and every percentage that's worked out for the
+  screen, such as "22% high" in the track record.
 - The numbers that were chosen for the team's odds and the targets, the labels, the findings'
-  sentences, the wording and other lines of a deal's history, and how money and dates are written.
+  sentences, the other lines of a deal's history, and how money and dates are written.
 - Which quarters are marked "little history", and the wording of the line under the chart.
 - That the dates in a deal's history have their years and are clear of the "Quarter ends" line, for
   a sample of the often-postponed and the pushed-out deals (`every_history.tests`).
@@ -205,6 +209,9 @@ drawn.
 - That the band follows the ranges, fits inside the chart and narrows to the line, and how a range
   and its worst miss are worded.
 - That Tab reaches every tooltip, and that a deal's history closes when Back changes the list.
+
+The tests' "phone" is a narrow window with a mouse. None uses a touch screen, where the buttons and
+text are larger.
 
 `model.tests` is a plain second version of the rules, which calls none of the page's code. In each of
 the four quarters, `every_flow.tests` and `every_forecast.tests` compare the page with it: every
