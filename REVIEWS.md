@@ -55,3 +55,51 @@ These follow the ticket or README.md, but could hurt a user.
 - **A tap opens no tooltip.** The ticket asks for the range in each week's tooltip, "on a phone
   too". There, a Friday's numbers can only be read by going back to the top and picking it, and the
   explanations of the three main figures can't be opened by a tap. Is that enough?
+
+## 2027-01-08, at e625686
+
+No wrong figure was found. There are two more bugs, both small, and both in how the page is shown.
+The code hasn't changed since the review above, so its three bugs are still open.
+
+### What was tried
+
+This review looked where that one didn't. The built page was driven in Chromium, with touch and high
+contrast emulated. No real tablet, Windows machine or screen reader was tried.
+
+- A separate model agreed with the page, for all 393 pairs of Fridays, on the headline, the gap to
+  the target, the flow chart's third column, the line of other losses, the findings, the track record
+  and the first Friday's workings by stage. Where two stages tie, a finding names just one, as
+  README.md allows. The sum under the flow chart always added up.
+- The model also agreed on every week's tooltip, on where the lines and the band are drawn, and on
+  910 deals' histories: each line, promised date and step, for every deal of each whole quarter.
+- After each of 60 runs of 25 quick, random clicks and changes of date, the page was the same as its
+  address opened afresh, and nothing had panicked.
+- Widths from 375 to 1,920 px, with a mouse and by touch; dragging thumbs that are together or at an
+  end; the slider, "Clear" and a deal's history by keyboard; the "Deals" link; whether each ribbon can
+  be hit; second clicks on headers, findings, steps and tabs; odd searches; and printing.
+
+### Bugs, worst first
+
+1. **On a tablet, or a phone on its side, a table's last column of money is cut off.**
+   - Input: the opening screen on an 820 px touch screen, at "Why the forecasts differ".
+   - Right answer: both forecasts can be read side by side, as they can at 768 and 960 px. SPEC.md
+     has the page compare them, and this table is that comparison.
+   - What it did: all that shows of "By the team" is a few "$" signs, until the table is scrolled
+     sideways. At 844 px, $124,050 is cut to "$12". The table is too wide from 769 to 932 px by touch,
+     and from 769 to 880 px with a mouse. The list of deals does the same to "Effect" on a 1,376 px
+     touch screen, where −$202,300 is cut to "−$202,3", and it's too wide at 780 px too.
+2. **In high contrast, what's been chosen can't be read.**
+   - Input: open `?owner=marcus`, 1,400 px wide, with forced colors on, as in Windows's contrast
+     themes.
+   - Right answer: his name and amount, and the two dates, are as legible as the rest.
+   - What it did: "Marcus Bell" and his amount are white on pale gray, in the small chart and in
+     "Whose it was". In a dark theme, the small chart has them black on dark gray. From and To read
+     "Oct…" and "Dec…". The other bars of the small charts, the waterfall and the track record are
+     missing, and so are the swatches in the forecast chart's legend.
+
+### For the owner to decide
+
+- **A printed page has no bars.** Printing or saving as a PDF, without "Background graphics", leaves
+  the waterfall, the small charts and the track record with only their numbers. The forecast chart's
+  legend loses its swatches, so nothing says which line is the team's. Nothing promises printing.
+  Will the director want to take this to a meeting?
