@@ -17,7 +17,7 @@ It's written in Stet, whose pages are experimental, and it has only been tried i
   whole quarter, start from the first date that's offered, which is its week 0.
 - **Click a ribbon or a label** in the flow chart to filter the charts of salespeople, stages and
   postponements, and the list of deals. Click a bar in those charts to narrow it further. A second
-  click undoes either.
+  click in the same spot undoes either, since no choice moves a bar.
 - **See what moved the forecast** in the waterfall above the list of deals, with each salesperson's
   effect beside it. Its switch chooses the team's figure or history's forecast, for the list's
   "Effect" column too. "Clear", the dates and the quarter leave the switch alone. Clicking one of

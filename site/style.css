@@ -27,8 +27,12 @@ h1, h2, h3, p { margin: 0 }
 h2 { font-family: var(--font-heading); font-size: 1.3rem }
 hgroup p { color: var(--muted-foreground) }
 
-main { display: grid; grid-template-columns: minmax(0, 1fr); gap: 1.25rem; padding: 1.25rem var(--gutter) 2rem }
-main > footer { color: var(--muted-foreground); font-size: 0.8rem; text-align: center }
+main, .below-bars { display: grid; grid-template-columns: minmax(0, 1fr); gap: 1.25rem }
+main { padding: 1.25rem var(--gutter) 2rem }
+
+/* A choice shortens the list. With a window's height left to scroll, that can't move a bar that's in view. */
+.below-bars { align-content: start; min-height: 100vh }
+.below-bars > footer { color: var(--muted-foreground); font-size: 0.8rem; text-align: center }
 
 .masthead {
   display: flex;
@@ -72,6 +76,11 @@ main > footer { color: var(--muted-foreground); font-size: 0.8rem; text-align: c
   gap: 0.5rem 1rem;
   margin-bottom: 0.75rem;
 }
+
+/* Its children lie over each other, so it's as large as the largest, even if that's unseen. */
+.layers { display: grid }
+.layers > * { grid-area: 1 / 1 }
+.unseen { visibility: hidden }
 
 /* A label that begins with a swatch of its color. */
 .keyed::before {

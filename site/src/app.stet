@@ -94,19 +94,21 @@ view Page(
       filter={@filter}
       on.filter={apply(value)}
     />
-    <DealTable
-      deals={@deals}
-      moves={@moves}
-      span={@span}
-      filter={@filter}
-      odds={odds_of(@explain, @then)}
-    />
-    <div class="pair">
-      <ForecastChart forecasts={@forecasts} ranges={@ranges} span={@span} target={@quarter.target}/>
-      <TrackRecord deals={@deals} now={@span.earlier()}/>
+    <div class="below-bars">
+      <DealTable
+        deals={@deals}
+        moves={@moves}
+        span={@span}
+        filter={@filter}
+        odds={odds_of(@explain, @then)}
+      />
+      <div class="pair">
+        <ForecastChart forecasts={@forecasts} ranges={@ranges} span={@span} target={@quarter.target}/>
+        <TrackRecord deals={@deals} now={@span.earlier()}/>
+      </div>
+      <Workings then={@then} now={@now} range_then={@range_then} range_now={@range_now}/>
+      <footer>"The company, its people and its deals are all invented."</footer>
     </div>
-    <Workings then={@then} now={@now} range_then={@range_then} range_now={@range_now}/>
-    <footer>"The company, its people and its deals are all invented."</footer>
   </main>
   <tooltips.Tooltips
     placement={Placement { side: :top, align: :center }}

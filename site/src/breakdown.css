@@ -1,5 +1,5 @@
 .breakdown { outline: none }
-.breakdown > header { position: relative; display: block }
+.breakdown > header { position: relative; display: grid; grid-template-columns: minmax(0, 1fr) }
 header button { position: absolute; top: 0; right: 0 }
 h2 { padding-right: 4.75rem }
 

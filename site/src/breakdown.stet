@@ -2,14 +2,21 @@
 import icons { Icon }
 import ./fates { Move }
 import ./filters { Filter, Group, delay_groups, owner_groups, stage_groups }
+import ./room { Room, fullest_filters, fullest_parts }
 import ./words { deal_count, thousands }
 
 pub view Breakdown(moves: List<Move>, filter: Filter, on.filter: Filter) {
+  live whole = Filter {}.describe(moves)
+
   <section class="panel breakdown" tabindex="-1">
-    <header>
+    <header class="layers">
       <hgroup role="status">
         <h2>{filter.part.label()}</h2>
         <p>{filter.describe(moves)}</p>
+      </hgroup>
+      <hgroup class="unseen">
+        <h2><Room texts={fullest_parts.map(part => part.label())}/></h2>
+        <p><Room texts={fullest_filters.map(fullest => fullest.named_after(@whole))}/></p>
       </hgroup>
       if filter != Filter {} {
         <button class="small" on.click={on.filter(Filter {})}><Icon name={icons.x}/>"Clear"</button>

@@ -183,15 +183,18 @@ pub fn Filter.toggle_part(self, part: Part) -> Filter {
 // As in "$946k in 11 deals · Marcus Bell".
 pub fn Filter.describe(self, moves: [Move]) -> Text {
   count = @deal_count(moves)
-  var text = if count == 0 {
+  money = if count == 0 {
     "No deals"
   } else {
     "{words.thousands(@total(moves))} in {words.deal_count(count)}"
   }
 
-  for group in @groups() { text.add(" · {group.phrase()}") }
+  @named_after(money)
+}
 
-  text
+// Adds the bars that have been clicked to a text, as in "Steps · Marcus Bell".
+pub fn Filter.named_after(self, text: Str) -> Text {
+  text + @groups().map(group => " · {group.phrase()}").join("")
 }
 
 // `by_sink` divides the amount by where it went.

@@ -17,4 +17,4 @@ button {
 button:hover { border-color: var(--tone) }
 button[aria-pressed="true"] { border-color: var(--tone); background: color-mix(in srgb, var(--tone) 12%, var(--card)) }
 b { flex: none; color: color-mix(in srgb, var(--tone) 85%, var(--foreground)); font-size: 1.9rem }
-u { color: var(--muted-foreground); text-underline-offset: 2px; white-space: nowrap }
+u.layers { display: inline-grid; color: var(--muted-foreground); text-underline-offset: 2px; white-space: nowrap }

@@ -1,6 +1,7 @@
 import ./fates { Move }
 import ./filters { Filter }
 import ./findings { Finding, findings_in }
+import ./room { Room }
 import ./words { percent, thousands }
 
 pub view FindingCards(moves: List<Move>, filter: Filter, on.filter: Filter) {
@@ -18,13 +19,17 @@ pub view FindingCards(moves: List<Move>, filter: Filter, on.filter: Filter) {
         <b>"{percent(finding.amount, finding.whole)} "</b>
         <span>
           "{sentence(finding)} "
-          <u>
-            if is_shown { "Show all deals" } else { "Show these deals" }
+          <u class="layers">
+            <span>{offer(is_shown)}</span><Room texts={[true, false].map(offer)}/>
           </u>
         </span>
       </button>
     }
   </div>
+}
+
+fn offer(is_shown: Bool) -> Text {
+  if is_shown { "Show all deals" } else { "Show these deals" }
 }
 
 fn sentence(finding: Finding) -> Text {

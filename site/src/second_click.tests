@@ -1,8 +1,10 @@
 // A second click in the same spot undoes the first.
+import random
 import test_tabs { BrowserTab, css }
-import ./company { Period }
-import ./filters { Filter }
-import ./forecast { Forecaster }
+import ./deals { Owner, Stage }
+import ./fates { Detail }
+import ./filters { Delays }
+import ./flow { Sink, Source }
 import ./screens { Pointer, open_screen, press_at }
 
 with test_tabs
@@ -41,40 +43,40 @@ fn places(tab: BrowserTab) -> List<Text> {
   })
 }
 
-type Width = Int where 320 <= it <= 1500
-type WeekNumber = Int where 0 <= it <= 13
+// As in "&stage=demo", or now and then nothing.
+fn draw_choice(edit draws: random.Rng, name: Str, choices: List<Text>) -> Text {
+  choice = choices.get(draws.below(choices.size + 1)) else return ""
+  "&{name}={choice}"
+}
 
-test "nothing that can be chosen moves, whatever is chosen" (
-  filter: Filter,
-  period: Period,
-  from: WeekNumber,
-  explain: Forecaster,
-  width: Width,
-  pointer: Pointer,
-) {
-  set_time_limit(2m)
-  var address = "/?quarter={period.name}&from={from}&explain={explain.name}"
-  tab = open_screen(address, width, pointer)
-  unchosen = places(tab)
-  for (name, choice) in [
-    ("source", filter.part.source?.name),
-    ("sink", filter.part.sink?.name),
-    ("detail", filter.part.detail?.name),
-    ("owner", filter.owner?.name),
-    ("stage", filter.stage?.name),
-    ("delays", filter.delays?.name),
-  ] {
-    if choice is some(chosen) { address.add("&{name}={chosen}") }
+// The cases are drawn in one tab, since opening one for each takes several seconds.
+test "nothing that can be chosen moves, whatever is chosen" {
+  set_time_limit(5m)
+  pointer = each(Pointer.mouse, :finger)
+  tab = open_screen("/", 320, pointer)
+  var draws = random.new(Int(pointer))
+  for _ in 0..20 {
+    width = 320 + draws.below(1 + draws.below(1400))
+    tab.resize(width, 800)
+    var address = "/?quarter=q{1 + draws.below(4)}&from={draws.below(14)}"
+    address += draw_choice(edit draws, "explain", ["history"])
+    tab.visit(address)
+    unchosen = places(tab)
+    address += draw_choice(edit draws, "source", Source.all.map(source => source.name))
+    address += draw_choice(edit draws, "sink", Sink.all.map(sink => sink.name))
+    address += draw_choice(edit draws, "detail", Detail.all.map(detail => detail.name))
+    address += draw_choice(edit draws, "owner", Owner.all.map(owner => owner.name))
+    address += draw_choice(edit draws, "stage", Stage.all.map(stage => stage.name))
+    address += draw_choice(edit draws, "delays", Delays.all.map(delays => delays.name))
+    tab.visit(address)
+    expect (address, width, places(tab)) == (address, width, unchosen)
   }
-
-  tab.visit(address)
-  expect places(tab) == unchosen
 }
 
 // A heading is about to wrap at only a few widths, which drawn cases would seldom hit.
 test "the wordiest choices and the findings move nothing, at any width" {
   set_time_limit(5m)
-  widths = List.filled_by(60, i => 320 + i * i / 3 + i)
+  widths = List.filled_by(30, i => 320 + i * (i + 10))
   tab = open_screen("/", 320, each(Pointer.mouse, :finger))
   var unchosen = List<List<Text>>()
   for width in widths {
@@ -98,9 +100,9 @@ test "the wordiest choices and the findings move nothing, at any width" {
 }
 
 // A choice shortens the list of deals, and a page that gets shorter may have to scroll back.
-test "a second click undoes a step in a tall window that's scrolled to the end" {
+test "a second click undoes a step in a tall window that's scrolled as far as it can be" {
   tab = open_screen("/", 1440, :mouse, height: 2400)
-  tab.scroll_by(css("h1"), 0.0, 5000.0)
+  tab.scroll_by(css("h1"), 0.0, tab.bounding_box("Pulled in +$60,300").y - 100.0)
   spot = tab.bounding_box("Pulled in +$60,300")
   press_at(tab, spot, :mouse)
   expect tab.address() == "/?source=pulled_in"

@@ -5,10 +5,12 @@
 .clear { grid-area: 1 / 2; justify-self: end }
 .segmented { grid-area: 1 / 3 }
 
-.sides { display: grid; grid-template-columns: minmax(0, 2fr) minmax(19rem, 1fr); gap: 0.75rem 2.5rem }
+.sides { display: grid; grid-template-columns: minmax(0, 2fr) minmax(19rem, 1fr); column-gap: 2.5rem }
+.sides > div { display: grid; grid-row: span 3; grid-template-rows: subgrid }
 .salespeople { --label: 6rem }
 
 h3 {
+  align-items: end;
   margin-bottom: 0.2rem;
   color: var(--muted-foreground);
   font-size: 0.7rem;
@@ -18,7 +20,7 @@ h3 {
   text-transform: uppercase;
 }
 
-ol { display: grid; grid-auto-rows: minmax(var(--row), 1fr); margin: 0; padding: 0; font-size: 0.8rem; line-height: 1.15 }
+ol { display: grid; align-self: start; grid-auto-rows: minmax(var(--row), 1fr); margin: 0; padding: 0; font-size: 0.8rem; line-height: 1.15 }
 li, li button { display: grid; grid-template-columns: var(--label) var(--amount) 1fr; align-items: center; gap: 0 }
 li { margin: 0; box-shadow: 0 1px var(--secondary) }
 b { text-align: right; white-space: nowrap }
@@ -60,6 +62,7 @@ li:first-child .joint { display: none }
 
 @media (width < 56rem) {
   .sides { grid-template-columns: minmax(0, 1fr) }
+  .waterfall { margin-bottom: 0.75rem }
 
   /* This keeps room for "All other deals", so that a salesperson stays under the finger that chose them. */
   .waterfall:not(:has(.tone-other_deals)) { padding-bottom: var(--row) }

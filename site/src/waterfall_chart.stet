@@ -4,6 +4,7 @@ import ./effects { Line, Odds, odds_of, part_of }
 import ./fates { Move }
 import ./filters { Filter }
 import ./forecast { Forecast, Forecaster }
+import ./room { Room, fullest_filters }
 import ./waterfall { Waterfall, effects_by_owner, waterfall }
 import ./words { dollars, signed_dollars }
 
@@ -42,7 +43,7 @@ pub view WaterfallChart(
     </header>
     <div class="sides">
       <div class="waterfall">
-        <h3>{title("Steps", filter)}</h3>
+        <Title name="Steps" filter={filter} fullest={fullest_filters}/>
         <ol aria-label="{@forecaster.label}, step by step">
           <End made={then} forecaster={@forecaster} amount={@made.first} scale={@scale}/>
           for i, line in @made.lines {
@@ -104,7 +105,11 @@ view Salespeople(odds: Odds, moves: List<Move>, filter: Filter, on.filter: Filte
   live scale = scale_with_zero(@totals.map(total => total.amount))
 
   <div class="salespeople">
-    <h3>{title("Whose it was", Filter { ..filter, owner: none })}</h3>
+    <Title
+      name="Whose it was"
+      filter={without_owner(filter)}
+      fullest={fullest_filters.map(without_owner)}
+    />
     <ol aria-label="{odds.forecaster.label}, by salesperson">
       for total in @totals {
         <li class="tone-{odds.forecaster.name}">
@@ -138,10 +143,15 @@ view Bar(from: Int, to: Int, scale: Scale) {
   </span>
 }
 
-// Names what a chart has been narrowed to, as in "Steps · Marcus Bell".
-fn title(name: Str, filter: Filter) -> Text {
-  name + filter.groups().map(group => " · {group.phrase()}").join("")
+// Names what a chart has been narrowed to, and keeps room to name any of `fullest`.
+view Title(name: Str, filter: Filter, fullest: List<Filter>) {
+  <h3 class="layers">
+    <span>{filter.named_after(name)}</span>
+    <Room texts={fullest.map(other => other.named_after(name))}/>
+  </h3>
 }
+
+fn without_owner(filter: Filter) -> Filter { Filter { ..filter, owner: none } }
 
 // The running total before each step and after the last, and then the second figure.
 fn levels_of(made: Waterfall) -> List<Int> {
