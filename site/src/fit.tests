@@ -1,0 +1,29 @@
+// The screens on which text has been cut off or covered.
+import test_tabs { BoundingBox, BrowserTab, css }
+import ./screens { Pointer, open_screen }
+
+with test_tabs
+
+fn is_within(tab: BrowserTab, target: Str, frame: Str) -> Bool {
+  outer = tab.bounding_box(css(frame))
+  tab.bounding_boxes(target).all(box => outer.x <= box.x and right_of(box) <= right_of(outer))
+}
+
+fn right_of(box: BoundingBox) -> F64 { box.x + box.width }
+
+test "both forecasts can be read side by side on a tablet" {
+  (width, pointer) = each((780, Pointer.finger), (820, :finger), (844, :finger), (800, :mouse))
+  tab = open_screen("/", width, pointer)
+  totals = css(".workings tr:has(.total) > :nth-last-child(-n + 2)")
+  expect tab.texts(totals) == ["$4,701,897", "$6,443,400"]
+  expect is_within(tab, totals, ".workings")
+  expect not tab.overflows_horizontally(css("html, .workings .data-table"))
+}
+
+test "a deal's whole effect can be read on a tablet" {
+  tab = open_screen("/", each(780, 1376), :finger)
+  ends = css("#deals tbody tr:first-child > :is(:first-child, :last-child)")
+  expect tab.texts(ends) == ["Cormorant Outfitters", "−$202,300"]
+  expect is_within(tab, ends, "#deals")
+  expect not tab.overflows_horizontally(css("html, #deals .data-table"))
+}
