@@ -27,3 +27,27 @@ test "a deal's whole effect can be read on a tablet" {
   expect is_within(tab, ends, "#deals")
   expect not tab.overflows_horizontally(css("html, #deals .data-table"))
 }
+
+test "the waterfall's Clear is clear of its sentence, and a tap on it undoes the choices" {
+  tab = open_screen("/?explain=history&owner=marcus&sink=lost", each(320, 375, 600), :finger)
+  clear = css("#moved button", text: "Clear")
+  others = tab.bounding_boxes(css("#moved > header :is(p, .segmented)"))
+  expect not others.any(box => box.overlaps(tab.bounding_box(clear)))
+  tab.tap(clear)
+  expect tab.address() == "/?explain=history"
+  expect tab.texts(css("#moved [aria-pressed=true]")) == ["History’s forecast"]
+}
+
+test "the small charts' Clear is clear of the names of what's chosen" {
+  tab = open_screen(
+    "/?sink=lost&owner=marcus&stage=contract&delays=often",
+    each(390, 1200),
+    :finger,
+  )
+  names = css(".breakdown hgroup p")
+  expect tab.texts(names)
+    == ["$238k in 1 deal · Marcus Bell · Contract · Postponed 3 times or more"]
+  expect is_within(tab, names, ".breakdown") and not tab.overflows_horizontally(names)
+  clear = tab.bounding_box(css(".breakdown button", text: "Clear"))
+  expect not clear.overlaps(tab.bounding_box(names))
+}
