@@ -51,3 +51,21 @@ test "the small charts' Clear is clear of the names of what's chosen" {
   clear = tab.bounding_box(css(".breakdown button", text: "Clear"))
   expect not clear.overlaps(tab.bounding_box(names))
 }
+
+test "the page fits a small phone, with its switches and its odds whole" {
+  tab = open_screen("/", each(320, 344, 360), :finger)
+  expect not tab.overflows_horizontally(css("html, .segmented button, .odds p, .data-table"))
+  expect tab.texts(css(".masthead button")) == ["Q1 2026", "Q2 2026", "Q3 2026", "Q4 2026"]
+  expect is_within(tab, css(".masthead button"), "html")
+  expect is_within(tab, css("#moved .segmented button"), "#moved")
+  expect is_within(tab, css(".odds p", text: "Team 85%"), ".workings .data-table")
+}
+
+// A tap leaves the focus on the ribbon, so its caption stays.
+test "a tapped ribbon's caption fits the screen and covers no label" {
+  tab = open_screen("/?from=5&to=5", each(320, 720), :finger)
+  tab.tap("Expected → Still expected: $7,038k in 113 deals")
+  expect is_within(tab, css(".caption"), "html")
+  caption = tab.bounding_box(css(".caption"))
+  expect not tab.bounding_boxes(css(".tag, .bridge li")).any(label => label.overlaps(caption))
+}
