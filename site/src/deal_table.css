@@ -1,4 +1,4 @@
-.row-link { font-weight: 600; text-decoration: underline dotted var(--input); text-underline-offset: 3px; white-space: nowrap }
+.row-link { font-weight: 600; text-decoration: underline dotted var(--input); text-underline-offset: 3px; text-align: left; white-space: normal }
 .paging { margin-top: 0.75rem }
 
 /* A small screen has no room for where a deal came from or its stage, unless the sizes are cut off. */
@@ -10,8 +10,11 @@
   #deals :global(tr > :is(:nth-child(6), :nth-child(7))) { display: none }
 }
 
-/* The cells are closer together until there's room for every column. */
-@media (48rem < width < 86rem) {
+/* Names wrap before an amount is cut off. */
+#deals :global(tbody tr > :nth-child(-n + 2)) { white-space: normal }
+
+/* The cells are closer together until there's room for every column, which by touch is larger. */
+@media (48rem < width < 86rem), (48rem < width < 92rem) and (any-pointer: coarse) {
   #deals :global(tr > :not(:first-child)) { padding-left: 0.3rem }
   #deals :global(tr > :not(:last-child)) { padding-right: 0.3rem }
 }
