@@ -8,6 +8,14 @@
   --background: var(--card);
   --paper: light-dark(#f6f3ed, #131211);
   --tone: light-dark(#566475, #9aa7b6);
+
+  /* The room that a heading keeps for "Clear", which is larger by touch. */
+  --clear-width: 5.25rem;
+  --clear-height: 1.625rem;
+}
+
+@media (any-pointer: coarse) {
+  :root { --clear-width: 5.75rem; --clear-height: 2.25rem }
 }
 
 /* Each of these classes sets the color that the marks inside it are drawn in. */

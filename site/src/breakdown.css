@@ -1,7 +1,7 @@
 .breakdown { outline: none }
 .breakdown > header { position: relative; display: grid; grid-template-columns: minmax(0, 1fr) }
 header button { position: absolute; top: 0; right: 0 }
-h2 { padding-right: 4.75rem }
+h2 { align-content: center; min-height: var(--clear-height); padding-right: var(--clear-width) }
 
 .charts {
   display: grid;

@@ -1,7 +1,7 @@
 #moved { --label: 8rem; --amount: 5rem; --row: 1.75rem; outline: none }
 
 /* "Clear" has its room even while it's hidden, so that nothing moves when it appears. */
-#moved > header { display: grid; grid-template-columns: minmax(0, 1fr) 4.75rem auto; column-gap: 0.5rem }
+#moved > header { display: grid; grid-template-columns: minmax(0, 1fr) var(--clear-width) auto; column-gap: 0.5rem }
 .clear { grid-area: 1 / 2; justify-self: end }
 .segmented { grid-area: 1 / 3 }
 
@@ -69,9 +69,10 @@ li:first-child .joint { display: none }
 }
 
 @media (width < 44rem) {
-  #moved > header { position: relative; display: flex; flex-direction: column }
-  h2 { padding-right: 4.75rem }
-  .clear { position: absolute; top: 0; right: 0 }
+  #moved > header { grid-template-columns: minmax(0, 1fr) }
+  hgroup, .clear { grid-area: 1 / 1 }
+  h2 { align-content: center; min-height: var(--clear-height); padding-right: var(--clear-width) }
+  .segmented { grid-area: 2 / 1; justify-self: start }
 }
 
 @media (width < 30rem) {
