@@ -31,9 +31,11 @@ It's written in Stet, whose pages are experimental, and it has only been tried i
 - **See how far off history has been** from the range around its forecast. That's at the top for the
   second Friday, in the forecast chart as a band, and under the arithmetic in exact dollars.
 
-On a narrow screen, the list of deals has fewer columns, the flow chart has no third one, and the
-salespeople are under the waterfall. Stet's tooltips don't open at a touch, so on a phone, pick a
-Friday to read its figures and its range.
+From 320 px up, by touch or with a mouse, no text is cut off or covered, and nothing scrolls sideways.
+On a narrow screen, the list of deals has fewer columns but always keeps Effect, the flow chart has no
+third one, and the salespeople are under the waterfall. There, and on any touch screen, a ribbon's
+caption is under the flow chart. Stet's tooltips don't open at a touch, so on a phone, pick a Friday
+to read its figures and its range.
 
 The dates, the selection and the switch (`explain=history`) are in the address, so a link shows
 someone else the same thing. A link gets week 0 only if it says 0. One such as `?to=3` or `?from=-4`

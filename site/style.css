@@ -56,6 +56,12 @@ main { padding: 1.25rem var(--gutter) 2rem }
 .masthead nav { margin-left: auto }
 .masthead a { margin-right: 1rem; color: var(--muted-foreground) }
 
+/* On a small phone, a switch fills its row, and its buttons share what room there is. */
+@media (width < 26rem) {
+  .segmented { width: 100% }
+  .segmented button { flex: auto; padding-inline: 0.2rem; white-space: normal }
+}
+
 /* A large panel, with a smaller one beside it where there's room. */
 .pair { display: grid; grid-template-columns: minmax(0, 1fr); gap: 1.25rem }
 

@@ -65,6 +65,23 @@ path { fill: var(--tone); vector-effect: non-scaling-stroke }
   pointer-events: none;
 }
 
+/* A tap leaves the caption showing, and a narrow chart has no room for it, so it goes underneath. */
+@media (any-pointer: coarse), (width < 44rem) {
+  .flow-chart { position: relative; margin-bottom: 2.25rem }
+  .ribbons { position: static }
+  svg { position: static; display: block; contain: size }
+
+  .caption {
+    top: calc(100% + 0.25rem) !important;
+    width: max-content;
+    max-width: 100%;
+    translate: -50%;
+    line-height: 1.2;
+    text-align: center;
+    white-space: normal;
+  }
+}
+
 /* The outline keeps the thinnest ribbon in sight. */
 .lit { fill-opacity: 0.34; stroke: var(--tone); stroke-opacity: 0.4; stroke-width: 0.5px; pointer-events: none }
 .filtered .lit { fill-opacity: 0.62 }

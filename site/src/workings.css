@@ -1,7 +1,9 @@
 hgroup { flex: 0 1 44rem }
 
-.odds { max-width: 26rem; font-size: 0.72rem; line-height: 1.25 }
-.odds p { display: flex; align-items: center; gap: 0.4rem; padding-right: 3.5rem; white-space: nowrap }
+.odds { contain: inline-size; min-width: 9em; max-width: 26rem; font-size: 0.72rem; line-height: 1.25 }
+
+/* The padding is for the label of a bar that's 100% long. */
+.odds p { display: flex; align-items: center; gap: 0.4rem; padding-right: 6.75em; white-space: nowrap }
 .odds span { flex: none; min-width: 1px; height: 0.5rem; background: var(--tone) }
 
 .workings :global(tr:has(.total)) { --row-background: var(--paper); font-weight: 700 }
@@ -12,7 +14,8 @@ hgroup { flex: 0 1 44rem }
 }
 
 @media (48rem < width < 60rem) {
-  .workings :global(tr > :nth-child(3)) { padding-left: 0.75rem }
+  .workings :global(tr > :not(:first-child)) { padding-left: 0.5rem }
+  .workings :global(tr > :not(:last-child)) { padding-right: 0.5rem }
 }
 
 .range { margin-top: 0.75rem }
