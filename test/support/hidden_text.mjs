@@ -25,9 +25,8 @@ export function findHiddenText() {
     if (isForScreenReaders) return;
 
     const isField = element.matches("select, input");
-    if (isField || style.backgroundColor !== "rgba(0, 0, 0, 0)" || style.backgroundImage !== "none") {
-      painted.push({ element, box });
-    }
+    const isClear = style.backgroundColor.endsWith(", 0)") && style.backgroundColor.startsWith("rgba");
+    if (isField || !isClear || style.backgroundImage !== "none") painted.push({ element, box });
     if (isField) return lookAtField(element, style, box, frames);
     if (clips && element.scrollWidth > element.clientWidth) faults.add(`${nameOf(element)} is too narrow`);
     if (clips || element.matches(".panel, button:not(.node)")) {
