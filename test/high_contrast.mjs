@@ -2,6 +2,7 @@
 // With forced colors, light or dark, the page is still legible, and its charts are still charts.
 import assert from "node:assert/strict";
 import { withBrowser } from "./support/browser.mjs";
+import { findFaintThings } from "./support/faint_things.mjs";
 import { findHiddenText } from "./support/hidden_text.mjs";
 
 // Runs in the page.
@@ -30,6 +31,45 @@ async function checkMarcus(openTab, dark) {
   );
 }
 
+// Between them, these choose one of each kind of thing that can be chosen.
+const scenes = [
+  { address: "/?owner=marcus" },
+  { address: "/?sink=lost&stage=contract&explain=history" },
+  { address: "/?source=expected&sink=pushed&delays=often", touch: true, width: 390, height: 8000 },
+  { address: "/?sink=pushed", clicked: ".row-link", height: 1200 },
+];
+
+// Runs in the page. A mark that's turned off is kept as "off", so that it can be turned on again.
+function swapMarks(marks) {
+  for (const [name, from, to] of marks) {
+    for (const element of document.querySelectorAll(`[${name}=${from}]`)) element.setAttribute(name, to);
+  }
+  document.getAnimations().forEach((animation) => animation.finish());
+}
+
+const marks = [["aria-pressed", "true"], ["aria-selected", "true"], ["aria-current", "page"]];
+
+// The window is tall enough for one picture to have everything.
+async function checkPixels(openTab, dark, { address, touch, clicked, width = 1400, height = 3300 }) {
+  const tab = await openTab({ forced: true, dark, touch });
+  await tab.resize(width, height);
+  await tab.visit(address);
+  if (clicked) {
+    await tab.run((selector) => document.querySelector(selector).click(), clicked);
+    await tab.waitFor(":modal");
+  }
+  await tab.run(swapMarks, marks.map(([name, on]) => [name, on, "off"]));
+  const unchosen = await tab.screenshot();
+  await tab.run(swapMarks, marks.map(([name, on]) => [name, "off", on]));
+  for (const fault of await tab.run(findFaintThings, await tab.screenshot(), unchosen)) {
+    console.log(`${address} in ${dark ? "dark" : "light"} high contrast: ${fault}`);
+    process.exitCode = 1;
+  }
+}
+
 await withBrowser(async (openTab) => {
+  for (const dark of [false, true]) {
+    await Promise.all(scenes.map((scene) => checkPixels(openTab, dark, scene)));
+  }
   for (const dark of [false, true]) await checkMarcus(openTab, dark);
 });

@@ -10,12 +10,14 @@ const widths = [320, ...Array.from({ length: 72 }, (_, i) => 16 * (20 + i) + 1),
 const wordiest = "source=new&detail=late&owner=tom&stage=discovery&delays=often";
 const mouse = { name: "a mouse" };
 const touch = { name: "touch", touch: true };
+const contrast = { name: "touch in high contrast", touch: true, forced: true };
 
 const scenes = [
   [mouse, "/"],
   [touch, "/", showMostRows],
   [mouse, `/?quarter=q1&from=0&explain=history&${wordiest}`],
   [touch, `/?quarter=q3&from=0&explain=history&${wordiest}`],
+  [contrast, "/?sink=lost&owner=marcus&stage=contract&delays=often"],
   [touch, "/?from=5&to=5&source=expected&sink=open", pointAtRibbon],
   [touch, "/?quarter=q1&from=1&to=2&delays=often", openHistory],
 ];
