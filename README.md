@@ -37,6 +37,10 @@ third one, and the salespeople are under the waterfall. There, and on any touch 
 caption is under the flow chart. Stet's tooltips don't open at a touch, so on a phone, pick a Friday
 to read its figures and its range.
 
+In high contrast (forced colors), light or dark, the bars, lines and swatches keep their colors, and
+no bar is dimmed. What's chosen is in the theme's highlight color, the ribbons have outlines, and two
+lines mark the chosen Fridays in the forecast chart.
+
 The dates, the selection and the switch (`explain=history`) are in the address, so a link shows
 someone else the same thing. A link gets week 0 only if it says 0. One such as `?to=3` or `?from=-4`
 starts from week 1.

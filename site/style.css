@@ -106,3 +106,13 @@ main { padding: 1.25rem var(--gutter) 2rem }
   border-radius: 2px;
   background: var(--tone);
 }
+
+/* High contrast takes away every background that doesn't say `forced-color-adjust: none`, so each
+   chart's bars say that. What's chosen is in Highlight, as the look's own controls are. */
+@media (forced-colors: active) {
+  .keyed::before { forced-color-adjust: none }
+
+  /* The usual ones are too pale against white. */
+  .tone-pushed { --tone: light-dark(#b8720a, #efae45) }
+  .tone-grew { --tone: light-dark(#6b8a1c, #b1cf5e) }
+}

@@ -31,6 +31,24 @@ async function checkMarcus(openTab, dark) {
   );
 }
 
+// Runs in the page. Gives the ribbon that a click would hit at each pixel down the chart's middle.
+function readTargets() {
+  const { left, top, width, height } = document.querySelector(".into-sinks").getBoundingClientRect();
+  return Array.from({ length: height }, (_, y) => {
+    const target = document.elementFromPoint(left + width / 2, top + y);
+    return `${target.getAttribute("class")} ${target.getAttribute("d")}`;
+  });
+}
+
+async function checkSecondClick(openTab) {
+  const tab = await openTab({ forced: true });
+  await tab.resize(1400);
+  await tab.visit("/");
+  const unchosen = await tab.run(readTargets);
+  await tab.visit("/?source=new&sink=pushed");
+  assert.deepEqual(await tab.run(readTargets), unchosen, "a chosen ribbon's outline takes clicks");
+}
+
 // Between them, these choose one of each kind of thing that can be chosen.
 const scenes = [
   { address: "/?owner=marcus" },
@@ -72,4 +90,5 @@ await withBrowser(async (openTab) => {
     await Promise.all(scenes.map((scene) => checkPixels(openTab, dark, scene)));
   }
   for (const dark of [false, true]) await checkMarcus(openTab, dark);
+  await checkSecondClick(openTab);
 });

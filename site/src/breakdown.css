@@ -53,3 +53,11 @@ b, .count { text-align: right }
 @media (prefers-reduced-motion: no-preference) {
   .track span { transition: width 0.3s }
 }
+
+@media (forced-colors: active) {
+  .charts button { border-color: Canvas }
+  .charts button[aria-pressed="true"] { forced-color-adjust: none; background: Highlight; color: HighlightText }
+  .count { color: inherit }
+  .track { forced-color-adjust: none; background: Canvas; outline: 1px solid Canvas }
+  .has-choice [aria-pressed="false"] .track { opacity: 1 }
+}

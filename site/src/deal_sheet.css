@@ -19,3 +19,7 @@ h3 { margin: 1.5rem 0 0.5rem; font-size: 0.9rem }
 
 .diary { display: grid; grid-template-columns: max-content 1fr; column-gap: 1rem; margin: 0; padding: 0; font-size: 0.85rem }
 .diary li { display: grid; grid-column: span 2; grid-template-columns: subgrid; margin: 0; padding: 0.35rem 0; border-top: 1px solid var(--border) }
+
+@media (forced-colors: active) {
+  .bar { forced-color-adjust: none }
+}

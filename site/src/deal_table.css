@@ -18,3 +18,7 @@
   #deals :global(tr > :not(:first-child)) { padding-left: 0.3rem }
   #deals :global(tr > :not(:last-child)) { padding-right: 0.3rem }
 }
+
+@media (forced-colors: active) {
+  #deals :global([aria-current="page"]) { forced-color-adjust: none; background: Highlight; color: HighlightText }
+}

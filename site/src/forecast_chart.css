@@ -40,3 +40,11 @@ polyline { fill: none; stroke: var(--tone); stroke-width: 2.5px; vector-effect: 
 @media (width < 28rem) {
   .day.minor { display: none }
 }
+
+@media (forced-colors: active) {
+  .week span { forced-color-adjust: none; border-color: Canvas }
+  .dashed::before { border-color: CanvasText }
+  .band { stroke: var(--tone); stroke-dasharray: 1 2; vector-effect: non-scaling-stroke }
+  .band::before { outline: 1px dotted var(--tone) }
+  .span { border-inline: 2px solid Highlight }
+}

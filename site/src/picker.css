@@ -11,7 +11,7 @@
 }
 
 label { display: flex; align-items: center; gap: 0.5rem; color: var(--muted-foreground) }
-select { width: 6.25rem; color: var(--foreground); font-weight: 600 }
+select { width: auto; min-width: 6.25rem; color: var(--foreground); font-weight: 600 }
 .timeline { flex: 1; min-width: 0 }
 
 /* Each date has no width of its own, so that it's centered on the point that a thumb stops at. */
@@ -24,4 +24,9 @@ li.chosen { color: var(--foreground); font-weight: 700 }
   .picker { position: static; flex-wrap: wrap; justify-content: space-between }
   .timeline { order: 1; flex-basis: 100% }
   ol { display: none }
+}
+
+/* The browser would fill the track to the left of each thumb, as if those weeks were chosen. */
+@media (forced-colors: active) {
+  .timeline :global(input) { appearance: none; forced-color-adjust: none }
 }

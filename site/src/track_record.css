@@ -13,3 +13,7 @@ h3 { font-size: 0.8rem; line-height: 1.6 }
 
 .bar { height: 0.6rem; background: var(--tone) }
 b, .muted { text-align: right }
+
+@media (forced-colors: active) {
+  .bar { forced-color-adjust: none }
+}

@@ -78,3 +78,15 @@ li:first-child .joint { display: none }
 @media (width < 30rem) {
   #moved { --label: 6rem; --amount: 4.7rem; --row: 2.25rem }
 }
+
+@media (forced-colors: active) {
+  li button[aria-pressed="true"] {
+    forced-color-adjust: none;
+    background: Highlight;
+    box-shadow: none;
+    color: HighlightText;
+  }
+
+  .bar { forced-color-adjust: none }
+  [aria-pressed="true"] .bar { outline: 2px solid Canvas }
+}

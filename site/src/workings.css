@@ -19,3 +19,7 @@ hgroup { flex: 0 1 44rem }
 }
 
 .range { margin-top: 0.75rem }
+
+@media (forced-colors: active) {
+  .odds span { forced-color-adjust: none }
+}
