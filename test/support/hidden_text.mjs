@@ -27,7 +27,7 @@ export function findHiddenText() {
     const isField = element.matches("select, input");
     const isClear = style.backgroundColor.endsWith(", 0)") && style.backgroundColor.startsWith("rgba");
     if (isField || !isClear || style.backgroundImage !== "none") painted.push({ element, box });
-    if (isField) return lookAtField(element, style, box, frames);
+    if (isField) return lookAtField(element, box, frames);
     if (clips && element.scrollWidth > element.clientWidth) faults.add(`${nameOf(element)} is too narrow`);
     if (clips || element.matches(".panel, button:not(.node)")) {
       const scrolls = style.overflowY === "auto" || style.overflowY === "scroll";
@@ -53,15 +53,16 @@ export function findHiddenText() {
     }
   }
 
-  // The browser draws a field's text, so this asks how wide a copy would like to be.
-  function lookAtField(field, style, box, frames) {
+  // The browser draws a field's text, so this asks how wide a copy would like to be. A list has to
+  // have room for any of its choices.
+  function lookAtField(field, box, frames) {
     const text = field.selectedOptions?.[0].text ?? field.placeholder;
     if (!text) return;
     const copy = field.cloneNode(true);
-    if (field.selectedOptions) copy.selectedIndex = field.selectedIndex;
-    copy.style.cssText = "position: absolute; field-sizing: content; width: auto; min-width: 0; max-width: none";
+    copy.style.cssText = "position: absolute; width: auto; min-width: 0; max-width: none";
+    copy.style.fieldSizing = field.options ? "fixed" : "content";
     field.after(copy);
-    if (copy.getBoundingClientRect().width > box.width + slack) faults.add(`"${text}" is cut off`);
+    if (copy.getBoundingClientRect().width > box.width + slack) faults.add(`the field "${text}" is too narrow`);
     copy.remove();
     keepLine({ node: field, text, box }, frames);
   }
