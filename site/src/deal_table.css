@@ -10,6 +10,10 @@
   #deals :global(tr > :is(:nth-child(6), :nth-child(7))) { display: none }
 }
 
+/* On a small phone, "Sort by" goes above its list, which needs the whole width. */
+#deals :global(.table-order) { flex-wrap: wrap }
+#deals :global(.table-order select) { flex: auto; width: auto }
+
 /* Names wrap before an amount is cut off. */
 #deals :global(tbody tr > :nth-child(-n + 2)) { white-space: normal }
 
