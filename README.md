@@ -6,10 +6,10 @@ seen it coming. It runs in the browser, with no server.
 
 It's written in Stet, whose pages are experimental, and it has only been tried in Chromium.
 
-    stet run --watch    # serves the page, and prints its address
-    stet test           # runs the tests, some of which need Chromium
-    stet prove          # proves the claims
-    stet release        # writes the site to site/dist
+    stet run --watch       # serves the page, and prints its address
+    stet test --scripts    # runs the tests and the scripts in test/, which need Chromium
+    stet prove             # proves the claims
+    stet release           # writes the site to site/dist
 
 ## Using it
 
@@ -31,11 +31,12 @@ It's written in Stet, whose pages are experimental, and it has only been tried i
 - **See how far off history has been** from the range around its forecast. That's at the top for the
   second Friday, in the forecast chart as a band, and under the arithmetic in exact dollars.
 
-From 320 px up, by touch or with a mouse, no text is cut off or covered, and nothing scrolls sideways.
-On a narrow screen, the list of deals has fewer columns but always keeps Effect, the flow chart has no
-third one, and the salespeople are under the waterfall. There, and on any touch screen, a ribbon's
-caption is under the flow chart. Stet's tooltips don't open at a touch, so on a phone, pick a Friday
-to read its figures and its range.
+From 320 px up, by touch or with a mouse, no text is cut off or covered, and nothing scrolls
+sideways. A tooltip or a caption can lie over text, but only while the mouse or the keys are on what
+it explains. On a narrow screen, the list of deals has fewer columns but always keeps Effect, the
+flow chart has no third one, and the salespeople are under the waterfall. There, and on any touch
+screen, a ribbon's caption is under the flow chart. Stet's tooltips don't open at a touch, so on a
+phone, pick a Friday to read its figures and its range.
 
 In high contrast (forced colors), light or dark, the bars, lines and swatches keep their colors, and
 no bar is dimmed. What's chosen is in the theme's highlight color, the ribbons have outlines, and two
@@ -215,9 +216,16 @@ but only tests check that the list writes each in its own column.
 - That the band follows the ranges, fits inside the chart and narrows to the line, and how a range
   and its worst miss are worded.
 - That Tab reaches every tooltip, and that a deal's history closes when Back changes the list.
+- That no choice moves a bar, for a sample of choices, dates and widths, by touch and with a mouse
+  (`second_click.tests`).
+- That no text is cut off or covered, on seven screens at 74 widths from 320 to 1,920 px
+  (`test/nothing_hidden.mjs`, `fit.tests`).
+- That every text, bar, swatch and choice stands out in light and dark high contrast, on four screens
+  (`test/high_contrast.mjs`). The ribbons' outlines, the band and the slider were only looked at.
 
-The tests' "phone" is a narrow window with a mouse. None uses a touch screen, where the buttons and
-text are larger.
+Touch and high contrast are Chromium's emulations, and no real device has been tried. The text was
+measured in Liberation Sans, and a much wider font may not fit everywhere. The two scripts drive
+Chromium themselves, since a page test can't force colors or measure a line of text.
 
 `model.tests` is a plain second version of the rules, which calls none of the page's code. In each of
 the four quarters, `every_flow.tests` and `every_forecast.tests` compare the page with it: every
@@ -235,7 +243,8 @@ anything prove that a quarter will end inside its range.
 It's in site/src. The rules are in `calendar`, `deals`, `fates`, `flow`, `other_losses`, `filters`,
 `deal_rows`, `findings`, `diary`, `close_rates`, `latecomers`, `forecast`, `trials`, `ranges`,
 `effects` and `waterfall`, which is a good order to read them in. `company` invents the deals, and
-`app` puts the views together.
+`app` puts the views together. Any text that follows the selection and lies above a bar has to keep
+room for its longest wording, by `room`.
 
 The page uses Stet's look, data table, range slider, tabs, sheet, tooltips and icons. There's no part
 for charts, so those are drawn by hand. Ribbons have their own caption in place of a tooltip, which
