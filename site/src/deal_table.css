@@ -25,4 +25,7 @@
 
 @media (forced-colors: active) {
   #deals :global([aria-current="page"]) { forced-color-adjust: none; background: Highlight; color: HighlightText }
+
+  /* The browser draws its own arrow here, so the look's needs no room. */
+  #deals :global(.table-order select) { padding-right: 0.25rem }
 }
