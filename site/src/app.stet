@@ -103,7 +103,12 @@ view Page(
         odds={odds_of(@explain, @then)}
       />
       <div class="pair">
-        <ForecastChart forecasts={@forecasts} ranges={@ranges} span={@span} target={@quarter.target}/>
+        <ForecastChart
+          forecasts={@forecasts}
+          ranges={@ranges}
+          span={@span}
+          target={@quarter.target}
+        />
         <TrackRecord deals={@deals} now={@span.earlier()}/>
       </div>
       <Workings then={@then} now={@now} range_then={@range_then} range_now={@range_now}/>

@@ -15,8 +15,8 @@ pub const fullest_parts: List<Part> = Source.all.flat_map(source => {
   Sink.all.map(sink => Part { source, sink }) + Detail.all.map(detail => Part { source, detail })
 })
 
-// Shows nothing, and is as large as the largest of the texts, in whatever font and width it's given.
-// Put it beside the real text, in an element with the class "layers".
+// Shows nothing, and is as large as the largest of the texts, in whatever font and width it's
+// given. Put it beside the real text, in an element with the class "layers".
 pub view Room(texts: List<Text>) {
   <span class="layers unseen">
     for text in Set.of(texts) { <span>{text}</span> }
