@@ -52,6 +52,29 @@ test "a link with impossible weeks shows the nearest real ones" {
   expect tab.texts(css(".timeline .chosen")) == ["Oct 30", "Dec 11"]
 }
 
+test "a link's unknown values are ignored, and the rest are kept" {
+  tab = open_tab("/?owner=nobody&stage=demo&explain=maybe")
+  expect tab.texts(css(".breakdown hgroup p")) == ["$740k in 13 deals · Demo"]
+  expect tab.texts(css("#moved .segmented [aria-pressed=true]")) == ["The team’s figure"]
+}
+
+test "a link whose weeks are out of order compares the second with itself" {
+  tab = open_tab("/?from=9&to=3")
+  expect tab.texts(css(".ends span")) == ["From Oct 16", "By Oct 16"]
+  expect tab.texts(css("#deals hgroup p"))
+    == ["All the money: $8,496k in 134 deals", "Effect on the team’s figure: $0"]
+}
+
+test "a link can name a detail without its fate, and has no deals if it names another fate" {
+  tab = open_tab("/?detail=rival")
+  expect tab.texts(css(".breakdown hgroup > *")) == ["Lost to a rival", "$411k in 10 deals"]
+  expect tab.texts(css("#deals h2 + p")) == ["Lost to a rival: $411k in 10 deals"]
+  tab.visit("/?sink=won&detail=rival")
+  expect tab.texts(css(".breakdown hgroup > *")) == ["Lost to a rival", "No deals"]
+  expect tab.texts(css("#deals hgroup p"))
+    == ["Lost to a rival: No deals", "Effect on the team’s figure: $0"]
+}
+
 test "the page follows a thumb while it's dragged" {
   tab = open_tab("/")
   tab.point_at(css(".timeline"), tab.bounding_box(css(".timeline")).width - 8.0, 10.0)

@@ -1,4 +1,5 @@
-import test_tabs { BrowserTab, css, open_tab }
+import test_tabs { BrowserTab, css, open_tab, role }
+import ./screens { Pointer, open_screen }
 
 with test_tabs
 
@@ -39,6 +40,47 @@ test "a new choice goes back to the table's first page" {
   expect not first_row(tab).starts_with("Cormorant Outfitters")
   tab.click(css(".sinks .tone-pushed"))
   expect first_row(tab).starts_with("Saltmarsh Press")
+}
+
+test "the other forecast keeps the table's page, and another quarter goes back to the first" {
+  tab = open_tab("/")
+  tab.click("Next page")
+  expect tab.is_visible("11–20 of 121")
+  expect first_row(tab).starts_with("Birchline Foods |") and first_row(tab).ends_with("| −$107,950")
+  tab.click(role(:button, "History’s forecast"))
+  expect tab.is_visible("11–20 of 121")
+  expect first_row(tab).starts_with("Birchline Foods |") and first_row(tab).ends_with("| −$58,442")
+  tab.click("Q3 2026")
+  expect tab.is_visible("1–10 of 106")
+}
+
+test "a narrower screen has fewer columns" {
+  set_time_limit(2m)
+  tab = open_screen("/", 1280, each(Pointer.mouse, :finger))
+  columns: List<(Text, Text)> = [
+    ("Account", "Cormorant Outfitters"), ("Salesperson", "Marcus Bell"), ("Came from", "Expected"),
+    ("Stage at the start", "Contract"), ("By Dec 11", "Lost"), ("Postponed", "5"),
+    ("Size before", "$238k"), ("Change", "–"), ("Size after", "$238k"), ("In selection", "$238k"),
+    ("Effect", "−$202,300"),
+  ]
+  screens: List<(List<Int>, List<Text>)> = [
+    ([1280], []),
+    ([1024, 1279], ["Came from", "Stage at the start"]),
+    ([640, 1023], ["Came from", "Stage at the start", "Postponed", "Size before"]),
+    ([390, 639], ["Came from", "Stage at the start", "Size before"]),
+  ]
+  for (widths, lacking) in screens {
+    shown = columns.filter(column => not lacking.has(column.0))
+    for width in widths {
+      tab.resize(width, 800)
+      expect (width, first_row(tab)) == (width, shown.map(column => column.1).join(" | "))
+
+      // Where the rows are cards, there's no row of headings.
+      if width > 768 {
+        expect tab.texts(css("#deals th")) == shown.map(column => column.0)
+      }
+    }
+  }
 }
 
 test "a search finds a deal, and an empty choice says what to do" {

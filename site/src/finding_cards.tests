@@ -15,6 +15,18 @@ test "each finding gives its share, and shows its deals in place of any others" 
   expect tab.is_visible("All the money")
 }
 
+test "a card offers all the deals only while just its own are chosen" {
+  tab = open_tab("/")
+  offers = css(".findings u")
+  tab.click(css(".findings .tone-lost"))
+  expect tab.address() == "/?sink=lost&stage=contract"
+  expect tab.texts(css("#deals h2 + p")) == ["Lost: $1,014k in 14 deals · Contract"]
+  expect tab.texts(offers) == ["Show these deals", "Show all deals", "Show these deals"]
+  tab.click(css(".owners button", showing: "Marcus Bell"))
+  expect tab.texts(css("#deals h2 + p")) == ["Lost: $238k in 1 deal · Marcus Bell · Contract"]
+  expect tab.texts(offers) == ["Show these deals", "Show these deals", "Show these deals"]
+}
+
 test "there's no finding about something that didn't happen" {
   tab = open_tab("/?from=5&to=5")
   expect tab.count(css(".findings button")) == 1

@@ -1,4 +1,4 @@
-import test_tabs { css, open_tab }
+import test_tabs { css, open_tab, wait }
 
 with test_tabs
 
@@ -98,4 +98,27 @@ test "a line under the chart gives the losses that it leaves out, whatever has b
 test "the line is in the singular for one deal" {
   expect footnote(OtherLosses { deals: 1, amount: 40_000 })
     == "Not in this chart: 1 lost deal, worth $40k, that wasn't expected in these weeks."
+}
+
+test "a narrow chart has no third column" {
+  tab = open_tab("/")
+  tab.resize(704, 800)
+  expect tab.texts(css(".node")).size == 18
+  tab.resize(703, 800)
+  expect tab.texts(css(".node")).size == 9 and tab.texts(css(".details .node")) == []
+}
+
+test "a label's tooltip says what it means, except in the third column" {
+  tab = open_tab("/")
+  for (label, meaning) in [
+    ("Pulled in $114k", "Brought forward from a later quarter"),
+    ("Pushed out $2,921k", "Still open, but now due in a later quarter"),
+    ("Shrank $362k", "What was taken off the deals that got smaller"),
+  ] {
+    tab.hover(label)
+    wait(1s)
+    expect tab.texts(css(".tip")) == [meaning]
+  }
+
+  expect tab.count(css(".details .node")) == 9 and tab.count(css(".details [data-tip]")) == 0
 }
