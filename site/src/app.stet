@@ -1,8 +1,8 @@
 import widgets/floating { Placement }
 import widgets/tooltips
 import ./breakdown { Breakdown }
-import ./calendar { Span, quarter_name, snapshot_of, week_zero }
-import ./company { Period, invent_deals, newest_week }
+import ./calendar { Span, quarter_name }
+import ./company { Period, invent_deals, newest_snapshot }
 import ./deal_table { DealTable }
 import ./deals { Owner, Stage }
 import ./effects { odds_of }
@@ -11,11 +11,11 @@ import ./filters { Delays, Filter }
 import ./finding_cards { FindingCards }
 import ./flow { Part, Sink, Source }
 import ./flow_chart { FlowChart }
-import ./forecast { Forecaster, forecast }
+import ./forecast { Forecaster }
 import ./forecast_chart { ForecastChart }
 import ./other_losses { other_losses }
 import ./picker { SnapshotPicker }
-import ./ranges { range_around }
+import ./ranges { weekly_forecasts }
 import ./summary { Summary }
 import ./track_record { TrackRecord }
 import ./waterfall_chart { WaterfallChart }
@@ -41,16 +41,9 @@ view Page(
   live left_out = other_losses(@deals, @span)
   live part = Part { source: @source, sink: @sink, detail: @detail }
   live filter = Filter { part: @part, owner: @owner, stage: @stage, delays: @delays }
-  live start = week_zero(@quarter.quarter)
-  live forecasts = List.filled_by(
-    newest_week(@quarter.quarter) - @start + 1,
-    i => forecast(@deals, snapshot_of(@quarter.quarter, @start + i)),
-  )
-  live then = @forecasts[@span.from - @start]
-  live now = @forecasts[@span.to - @start]
-  live ranges = @forecasts.map(made => range_around(made, @deals))
-  live range_then = @ranges[@span.from - @start]
-  live range_now = @ranges[@span.to - @start]
+  live weeks = weekly_forecasts(@deals, newest_snapshot(@quarter.quarter))
+  live then = @weeks[@span.earlier().number]
+  live now = @weeks[@span.later().number]
 
   fn pick(picked: Span) {
     (@from, @to) = (picked.earlier().number, picked.later().number)
@@ -74,7 +67,7 @@ view Page(
   </header>
   <SnapshotPicker key={@quarter} span={@span} on.pick={pick(value)}/>
   <main>
-    <Summary then={@then} now={@now} range={@range_now} target={@quarter.target}/>
+    <Summary then={@then.forecast} latest={@now} target={@quarter.target}/>
     <div class="pair">
       <FlowChart
         moves={@moves}
@@ -88,8 +81,8 @@ view Page(
     <FindingCards moves={@moves} filter={@filter} on.filter={apply(value)}/>
     <WaterfallChart
       forecaster={edit @explain}
-      then={@then}
-      now={@now}
+      then={@then.forecast}
+      now={@now.forecast}
       moves={@moves}
       filter={@filter}
       on.filter={apply(value)}
@@ -100,18 +93,13 @@ view Page(
         moves={@moves}
         span={@span}
         filter={@filter}
-        odds={odds_of(@explain, @then)}
+        odds={odds_of(@explain, @then.forecast)}
       />
       <div class="pair">
-        <ForecastChart
-          forecasts={@forecasts}
-          ranges={@ranges}
-          span={@span}
-          target={@quarter.target}
-        />
+        <ForecastChart weeks={@weeks} span={@span} target={@quarter.target}/>
         <TrackRecord deals={@deals} now={@span.earlier()}/>
       </div>
-      <Workings then={@then} now={@now} range_then={@range_then} range_now={@range_now}/>
+      <Workings then={@then} now={@now}/>
       <footer>"The company, its people and its deals are all invented."</footer>
     </div>
   </main>

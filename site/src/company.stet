@@ -1,6 +1,6 @@
 // Invents two years of a company's deals. The seed is fixed, so everyone sees the same ones.
 import random { Rng }
-import ./calendar { Quarter, Span, Week, first_week, last_week, snapshot_of, week_zero }
+import ./calendar { Quarter, Snapshot, Span, Week, first_week, last_week, snapshot_of, week_zero }
 import ./deals { Deal, Dollars, Entry, LossReason, Outcome, Owner, Stage }
 
 // The newest snapshot is that of December 11, 2026.
@@ -14,7 +14,9 @@ pub table Period | quarter: Quarter | target: Dollars {
   q4             | 7                | 4_800_000
 }
 
-pub fn newest_week(quarter: Quarter) -> Week { min(last_week(quarter), latest_week) }
+pub fn newest_snapshot(quarter: Quarter) -> Snapshot {
+  snapshot_of(quarter, min(last_week(quarter), latest_week))
+}
 
 // Finds the snapshots that are nearest to two week numbers, which may come from any link. Without
 // them, it's the quarter's newest snapshot and the one from six weeks before.
@@ -32,7 +34,7 @@ pub fn Period.span(self, from: Int?, to: Int?) -> Span {
   // Week 0 is shown just when it's asked for, so a link such as `to=3` starts from week 1.
   claim (result.earlier().number == 0) == (from == 0 or to == 0)
 
-  newest = snapshot_of(@quarter, newest_week(@quarter)).number
+  newest = newest_snapshot(@quarter).number
   later = if to == 0 { 0 } else { (to else newest).clamp(1, newest) }
   earlier = if from == 0 or to == 0 { 0 } else { (from else (later - 6)).clamp(1, later) }
   start = week_zero(@quarter)

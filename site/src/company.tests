@@ -33,7 +33,7 @@ test "every pair of snapshots that can be picked agrees with the forecasts besid
   set_time_limit(120s)
   deals = invent_deals()
   for quarter in Period.all.map(period => period.quarter) {
-    for to in week_zero(quarter)..=newest_week(quarter) {
+    for to in week_zero(quarter)..=newest_snapshot(quarter).week() {
       now = forecast(deals, snapshot_of(quarter, to))
       for from in week_zero(quarter)..=to {
         span = Span { quarter, from, to }

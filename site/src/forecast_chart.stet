@@ -1,7 +1,7 @@
 // Both forecasts, week by week, against the target, with a band for history's range.
 import ./calendar { Snapshot, Span, weeks_in_quarter }
 import ./forecast { Forecast }
-import ./ranges { Range }
+import ./ranges { RangedForecast }
 import ./words { roughly }
 
 const million = 1_000_000
@@ -20,9 +20,8 @@ fn Series.amount(self, made: Forecast) -> Int {
   }
 }
 
-// `ranges` has a place for each of the forecasts.
-pub view ForecastChart(forecasts: List<Forecast>, ranges: List<Range?>, span: Span, target: Int) {
-  live ceiling = ceiling_over(forecasts, ranges, target)
+pub view ForecastChart(weeks: List<RangedForecast>, span: Span, target: Int) {
+  live ceiling = ceiling_over(weeks, target)
 
   <section class="panel" id="forecast">
     <header>
@@ -57,21 +56,22 @@ pub view ForecastChart(forecasts: List<Forecast>, ranges: List<Range?>, span: Sp
         </span>
       }
       <svg viewBox="0 0 100 100" preserveAspectRatio="none" aria-hidden="true">
-        <polygon class="band tone-history" points={band_points(forecasts, ranges, @ceiling)}/>
+        <polygon class="band tone-history" points={band_points(weeks, @ceiling)}/>
         for series in Series.all {
-          <polyline class="tone-{series.name}" points={points(series, forecasts, @ceiling)}/>
+          <polyline class="tone-{series.name}" points={points(series, weeks, @ceiling)}/>
         }
       </svg>
-      for i, made in forecasts {
-        <WeekMarks made={made} range={ranges[i]} ceiling={@ceiling}/>
+      for week in weeks key week.forecast.snapshot {
+        <WeekMarks week={week} ceiling={@ceiling}/>
       }
     </div>
   </section>
 }
 
-view WeekMarks(made: Forecast, range: Range?, ceiling: Int) {
+view WeekMarks(week: RangedForecast, ceiling: Int) {
+  made = week.forecast
   figures = Series.all.map(series => "{series.name} {roughly(series.amount(made))}")
-  ending = if range is some(shown) { ", range {shown.in_brief()}" } else { "" }
+  ending = if week.range is some(range) { ", range {range.in_brief()}" } else { "" }
   label = "{made.snapshot.day_name()}: {figures.join(", ")}{ending}"
 
   <div
@@ -89,22 +89,23 @@ view WeekMarks(made: Forecast, range: Range?, ceiling: Int) {
 }
 
 // The top of the plot, which is the first whole million with room for all that's drawn.
-fn ceiling_over(forecasts: [Forecast], ranges: [Range?], target: Int) -> Int {
-  lines = forecasts.map(made => max(made.by_team(), made.by_history())).max() else 0
-  band = ranges.filter_map(range => range?.high).max() else 0
+fn ceiling_over(weeks: [RangedForecast], target: Int) -> Int {
+  lines = weeks.map(week => max(week.forecast.by_team(), week.forecast.by_history())).max() else 0
+  band = weeks.filter_map(week => week.range?.high).max() else 0
   max(max(lines, band), target).ceil_div(million) * million
 }
 
-fn points(series: Series, forecasts: [Forecast], ceiling: Int) -> Text {
-  forecasts.map(made => point(made.snapshot, series.amount(made), ceiling)).join(" ")
+fn points(series: Series, weeks: [RangedForecast], ceiling: Int) -> Text {
+  weeks.map(week => point(week.forecast.snapshot, series.amount(week.forecast), ceiling)).join(" ")
 }
 
 // Goes along the high ends and back along the low ones. With no range, both are on history's line.
-fn band_points(forecasts: [Forecast], ranges: [Range?], ceiling: Int) -> Text {
+fn band_points(weeks: [RangedForecast], ceiling: Int) -> Text {
   var highs = List<Text>(), lows = List<Text>()
-  for i, made in forecasts {
-    highs.push(point(made.snapshot, ranges[i]?.high else made.by_history(), ceiling))
-    lows.push(point(made.snapshot, ranges[i]?.low else made.by_history(), ceiling))
+  for week in weeks {
+    made = week.forecast
+    highs.push(point(made.snapshot, week.range?.high else made.by_history(), ceiling))
+    lows.push(point(made.snapshot, week.range?.low else made.by_history(), ceiling))
   }
 
   (highs + lows.reversed()).join(" ")

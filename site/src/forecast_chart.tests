@@ -1,4 +1,5 @@
 import test_tabs { BrowserTab, css, open_tab, wait }
+import ./ranges { Range }
 import ./trials { Trial }
 
 with test_tabs
@@ -56,9 +57,9 @@ test "the plot grows to hold a band that's above the lines and the target" {
   snapshot = Snapshot { quarter: 3, number: 1 }
   made = Forecast { snapshot, won: 900_000, stages: [], past_latecomers: 0 }
   worst = Trial { quarter: 2, by_team: 0, by_history: 0, won: 100_001 }
-  expect ceiling_over([made], [none], 800_000) == 1_000_000
-  expect ceiling_over([made], [Range { low: 900_000, high: 1_000_001, worst }], 800_000)
-    == 2_000_000
+  range = Range { low: 900_000, high: 1_000_001, worst }
+  expect ceiling_over([RangedForecast { forecast: made, range: none }], 800_000) == 1_000_000
+  expect ceiling_over([RangedForecast { forecast: made, range }], 800_000) == 2_000_000
 }
 
 test "a week's tooltip ends with its range, and fits a phone" {

@@ -1,11 +1,11 @@
 // The controls that choose two snapshots.
 import widgets/range_slider { Range }
 import ./calendar { Span, Week, day_name, week_zero }
-import ./company { newest_week }
+import ./company { newest_snapshot }
 
 pub view SnapshotPicker(span: Span, on.pick: Span) {
   live first = week_zero(span.quarter)
-  live last = newest_week(span.quarter)
+  live last = newest_snapshot(span.quarter).week()
 
   // The slider has to be tied to a var, which follows the span when something else changes that.
   var thumbs = thumbs_of(span)

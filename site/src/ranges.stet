@@ -11,7 +11,24 @@ pub data Range { low: Int, high: Int, worst: Trial }
 // As in "$3.91M to $4.48M".
 pub fn Range.in_brief(self) -> Text { "{roughly(@low)} to {roughly(@high)}" }
 
-pub fn range_around(made: Forecast, deals: [Deal]) -> Range? {
+// One Friday's forecast, with the range that's around it.
+pub data RangedForecast { forecast: Forecast, range: Range? }
+
+// A quarter's forecasts from week 0 to `newest`. Each is at its own week's number.
+pub fn weekly_forecasts(deals: [Deal], newest: Snapshot) -> List<RangedForecast> {
+  claim result.size == newest.number + 1
+  claim every number, week in result {
+    week.forecast == forecast(deals, Snapshot { quarter: newest.quarter, number })
+      and week.range == range_around(week.forecast, deals)
+  }
+
+  List.filled_by(newest.number + 1, number => {
+    made = forecast(deals, Snapshot { quarter: newest.quarter, number })
+    RangedForecast { forecast: made, range: range_around(made, deals) }
+  })
+}
+
+fn range_around(made: Forecast, deals: [Deal]) -> Range? {
   spec now = made.snapshot
   claim (result is none) == every quarter in 2..now.quarter { miss_in(quarter, deals, now) == 0 }
   claim if result is some(range) { is_worst(range.worst, now.quarter, deals, now) }

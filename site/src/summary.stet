@@ -1,33 +1,35 @@
 // The headline, and the quarter's main figures.
 import ./forecast { Forecast }
-import ./ranges { Range }
+import ./ranges { Range, RangedForecast }
 import ./words { percent, roughly }
 
-pub view Summary(then: Forecast, now: Forecast, range: Range?, target: Int) {
+pub view Summary(then: Forecast, latest: RangedForecast, target: Int) {
+  live now = latest.forecast
+
   <div class="summary">
     <hgroup>
-      <h2>{headline(then, now)}</h2>
+      <h2>{headline(then, @now)}</h2>
       <p>
         "On {then.snapshot.day_name()} the quarter looked {against_target(then, target)}."
-        if now.snapshot != then.snapshot {
-          " By {now.snapshot.day_name()} it was {against_target(now, target)}."
+        if @now.snapshot != then.snapshot {
+          " By {@now.snapshot.day_name()} it was {against_target(@now, target)}."
         }
       </p>
     </hgroup>
     <dl>
       <Figure
         class="tone-won"
-        label="Won by {now.snapshot.day_name()}"
+        label="Won by {@now.snapshot.day_name()}"
         data-tip="Everything signed since the quarter began"
-        amount={now.won}
+        amount={@now.won}
       >
-        "{percent(now.won, target)} of the {roughly(target)} target"
+        "{percent(@now.won, target)} of the {roughly(target)} target"
       </Figure>
       <Figure
         class="tone-team"
         label="The team’s figure"
         data-tip="What’s won, plus each expected deal at the team’s odds for its stage"
-        amount={now.by_team()}
+        amount={@now.by_team()}
       >
         "{roughly(then.by_team())} on {then.snapshot.day_name()}"
       </Figure>
@@ -35,8 +37,8 @@ pub view Summary(then: Forecast, now: Forecast, range: Range?, target: Int) {
         class="tone-history"
         label="History’s forecast"
         data-tip="What’s won, plus each expected deal at its stage’s real close rate, plus the usual latecomers"
-        amount={now.by_history()}
-        range={range}
+        amount={@now.by_history()}
+        range={latest.range}
       >
         "{roughly(then.by_history())} on {then.snapshot.day_name()}"
       </Figure>

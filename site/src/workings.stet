@@ -5,10 +5,14 @@ import widgets/tabs
 import ./calendar { Snapshot, quarter_name }
 import ./close_rates { CloseRate }
 import ./forecast { Forecast }
-import ./ranges { Range }
+import ./ranges { Range, RangedForecast }
 import ./words { dollars, percent }
 
 type End = earlier | later
+
+fn End.pick(self, then: RangedForecast, now: RangedForecast) -> RangedForecast {
+  if self == :earlier { then } else { now }
+}
 
 data Row {
   name: Text,
@@ -37,10 +41,10 @@ fn rows_of(made: Forecast) -> List<Row> {
   rows
 }
 
-pub view Workings(then: Forecast, now: Forecast, range_then: Range?, range_now: Range?) {
+pub view Workings(then: RangedForecast, now: RangedForecast) {
   var shown = End.earlier
-  live made = if @shown == :earlier { then } else { now }
-  live range = if @shown == :earlier { range_then } else { range_now }
+  live chosen = @shown.pick(then, now)
+  live made = @chosen.forecast
 
   <section class="panel workings">
     <header>
@@ -59,15 +63,12 @@ pub view Workings(then: Forecast, now: Forecast, range_then: Range?, range_now: 
         selected={@shown}
         on.select={@shown = value}
       >
-        view label(end) {
-          snapshot = if end == :earlier { then.snapshot } else { now.snapshot }
-          "As of {snapshot.day_name()}"
-        }
+        view label(end) { "As of {end.pick(then, now).forecast.snapshot.day_name()}" }
       </tabs.Tabs>
     </header>
     <tabs.Panel id="workings">
       <StageTable made={@made}/>
-      if @range is some(range) { <p class="range">{describe(range, @made.snapshot)}</p> }
+      if @chosen.range is some(range) { <p class="range">{describe(range, @made.snapshot)}</p> }
     </tabs.Panel>
   </section>
 }
