@@ -2,7 +2,7 @@ import widgets/floating { Placement }
 import widgets/tooltips
 import ./breakdown { Breakdown }
 import ./calendar { Span, quarter_name }
-import ./company { Period, invent_deals, newest_snapshot }
+import ./company { invent_deals }
 import ./deal_table { DealTable }
 import ./deals { Owner, Stage }
 import ./effects { odds_of }
@@ -14,6 +14,7 @@ import ./flow_chart { FlowChart }
 import ./forecast { Forecaster }
 import ./forecast_chart { ForecastChart }
 import ./other_losses { other_losses }
+import ./periods { Period, newest_snapshot }
 import ./picker { SnapshotPicker }
 import ./ranges { weekly_forecasts }
 import ./summary { Summary }

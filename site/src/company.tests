@@ -1,8 +1,9 @@
-import ./calendar { Span, end_of }
+import ./calendar { Span, end_of, snapshot_of, week_zero }
 import ./deals { expected_total, won_total }
 import ./fates { compare }
 import ./flow { Sink, Source }
 import ./forecast { forecast }
+import ./periods { Period, newest_snapshot }
 
 test "no record is dated after the newest snapshot, and no account has two deals" {
   deals = invent_deals()

@@ -1,7 +1,7 @@
 // The controls that choose two snapshots.
 import widgets/range_slider { Range }
 import ./calendar { Span, Week, day_name, week_zero }
-import ./company { newest_snapshot }
+import ./periods { newest_snapshot }
 
 pub view SnapshotPicker(span: Span, on.pick: Span) {
   live first = week_zero(span.quarter)
