@@ -5,7 +5,7 @@ import ./effects { Odds, effect_of }
 import ./fates { Move }
 import ./filters { Filter, chosen_deals, chosen_money }
 import ./flow { sink_of, source_of }
-import ./words { signed, signed_dollars, thousands }
+import ./words { signed_dollars, signed_thousands_or_dash, thousands }
 
 // A row's amounts as the list writes them, so that a search can find what's on the screen.
 pub data Written { before: Text, change: Text, after: Text, share: Text, effect: Text }
@@ -55,7 +55,7 @@ fn row_of(deal: Deal, move: Move, share: Dollars, effect: Int) -> Row {
 fn write_amounts(move: Move, share: Dollars, effect: Int) -> Written {
   Written {
     before: thousands(move.before),
-    change: signed(move.after - move.before),
+    change: signed_thousands_or_dash(move.after - move.before),
     after: thousands(move.after),
     share: thousands(share),
     effect: signed_dollars(effect),

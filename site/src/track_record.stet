@@ -24,27 +24,27 @@ pub view TrackRecord(deals: List<Deal>, now: Snapshot) {
           {quarter_name(trial.quarter)}
           if trial.had_little_history() { " " <span class="badge">"little history"</span> }
         </h3>
-        <Line
+        <AmountRow
           class="tone-team"
           label="Team"
           amount={trial.by_team}
           longest={@longest}
           note={miss(trial.by_team, trial.won)}
         />
-        <Line
+        <AmountRow
           class="tone-history"
           label="History"
           amount={trial.by_history}
           longest={@longest}
           note={miss(trial.by_history, trial.won)}
         />
-        <Line class="tone-won" label="Won" amount={trial.won} longest={@longest}/>
+        <AmountRow class="tone-won" label="Won" amount={trial.won} longest={@longest}/>
       </div>
     }
   </section>
 }
 
-view Line(label: Str, amount: Int, longest: Int, note: Str = "", ...p) {
+view AmountRow(label: Str, amount: Int, longest: Int, note: Str = "", ...p) {
   <p class="line" ...>
     <span>"{label} "</span>
     <span class="bar" style.width="{(100.0 * F64(amount) / F64(longest)).round_to(1)}%"></span>

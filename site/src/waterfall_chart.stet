@@ -45,7 +45,7 @@ pub view WaterfallChart(
       <div class="waterfall">
         <Title name="Steps" filter={filter} fullest={fullest_filters}/>
         <ol aria-label="{@forecaster.label}, step by step">
-          <End made={then} forecaster={@forecaster} amount={@made.first} scale={@scale}/>
+          <FigureRow made={then} forecaster={@forecaster} amount={@made.first} scale={@scale}/>
           for i, line in @made.lines {
             <StepRow
               line={line}
@@ -55,7 +55,7 @@ pub view WaterfallChart(
               on.filter={on.filter(value)}
             />
           }
-          <End made={now} forecaster={@forecaster} amount={@made.second} scale={@scale}/>
+          <FigureRow made={now} forecaster={@forecaster} amount={@made.second} scale={@scale}/>
         </ol>
         <div class="notes muted">
           if @made.rounding != 0 {
@@ -76,11 +76,11 @@ pub view WaterfallChart(
   </section>
 }
 
-view End(made: Forecast, forecaster: Forecaster, amount: Int, scale: Scale) {
+view FigureRow(made: Forecast, forecaster: Forecaster, amount: Int, scale: Scale) {
   <li class="figure tone-{forecaster.name}">
     <span>"On {made.snapshot.day_name()} "</span>
     <b>{dollars(amount)}</b>
-    <Bar from={amount} to={scale.low} scale={scale}/>
+    <Lane from={amount} to={scale.low} scale={scale}/>
   </li>
 }
 
@@ -129,10 +129,11 @@ view Salespeople(odds: Odds, moves: List<Move>, filter: Filter, on.filter: Filte
 view Change(label: Str, from: Int, amount: Int, scale: Scale) {
   <span class="label">"{label} "</span>
   <b>{signed_dollars(amount)}</b>
-  <Bar from={from} to={from + amount} scale={scale}/>
+  <Lane from={from} to={from + amount} scale={scale}/>
 }
 
-view Bar(from: Int, to: Int, scale: Scale) {
+// The full width of the scale, with a bar between two amounts.
+view Lane(from: Int, to: Int, scale: Scale) {
   <span class="lane">
     <span
       class="bar"

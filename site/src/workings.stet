@@ -8,9 +8,10 @@ import ./forecast { Forecast }
 import ./ranges { Range, RangedForecast }
 import ./words { dollars, percent }
 
-type End = earlier | later
+// Which of the two Fridays the workings are for.
+type Friday = earlier | later
 
-fn End.pick(self, then: RangedForecast, now: RangedForecast) -> RangedForecast {
+fn Friday.pick(self, then: RangedForecast, now: RangedForecast) -> RangedForecast {
   if self == :earlier { then } else { now }
 }
 
@@ -42,7 +43,7 @@ fn rows_of(made: Forecast) -> List<Row> {
 }
 
 pub view Workings(then: RangedForecast, now: RangedForecast) {
-  var shown = End.earlier
+  var shown = Friday.earlier
   live chosen = @shown.pick(then, now)
   live made = @chosen.forecast
 
@@ -59,11 +60,13 @@ pub view Workings(then: RangedForecast, now: RangedForecast) {
       <tabs.Tabs
         id="workings"
         aria-label="Date of the forecast"
-        items={End.all}
+        items={Friday.all}
         selected={@shown}
         on.select={@shown = value}
       >
-        view label(end) { "As of {end.pick(then, now).forecast.snapshot.day_name()}" }
+        view label(friday) {
+          "As of {friday.pick(then, now).forecast.snapshot.day_name()}"
+        }
       </tabs.Tabs>
     </header>
     <tabs.Panel id="workings">
@@ -89,7 +92,9 @@ view StageTable(made: Forecast) {
       match field {
         "name" => <span class.total={row.name == "Forecast"}>{row.name}</span>
         "open" => if row.open is some(open) { {dollars(open)} }
-        "odds" => if row.rate is some(rate) { <Odds team_percent={row.team_percent} rate={rate}/> }
+        "odds" => if row.rate is some(rate) {
+          <OddsBars team_percent={row.team_percent} rate={rate}/>
+        }
         "record" => if row.rate is some(rate) { {record(rate)} }
         "by_history" => "{dollars(row.by_history)}"
         else => "{dollars(row.by_team)}"
@@ -98,7 +103,7 @@ view StageTable(made: Forecast) {
   </data_table.Table>
 }
 
-view Odds(team_percent: Int, rate: CloseRate) {
+view OddsBars(team_percent: Int, rate: CloseRate) {
   <div class="odds">
     <p class="tone-team"><span style.width="{team_percent}%"></span>"Team {team_percent}%"</p>
     <p class="tone-history">
