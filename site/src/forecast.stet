@@ -1,5 +1,6 @@
 // Two forecasts of a quarter. Both add what's been won to a share of what's still expected, but one
 // takes that share from the team's odds, and the other from history.
+import fields
 import ./calendar { Snapshot }
 import ./close_rates { CloseRate, at_odds, close_rate, record_of }
 import ./deals { Deal, Stage, won_total }
@@ -13,6 +14,8 @@ pub table Forecaster | label: Str {
 
 // `open` is the money that's expected at this stage.
 pub data StageForecast { key stage: Stage, open: Int, rate: CloseRate } where open >= 0
+
+pub StageForecast is fields.Fields
 
 pub fn StageForecast.by_team(self) -> Int {
   claim result == at_odds(@open, @stage.team_percent, 100)

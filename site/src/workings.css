@@ -8,9 +8,10 @@ hgroup { flex: 0 1 44rem }
 
 .workings :global(tr:has(.total)) { --row-background: var(--paper); font-weight: 700 }
 
-/* The odds give way, so that both forecasts are always in view. */
+/* The odds give way, so that both forecasts are always in view, and their heading wraps. */
 @media (width > 48rem) {
-  .workings :global(tr > :nth-child(3)) { width: 40%; white-space: normal }
+  .workings :global(.odds-cell) { width: 40% }
+  .workings :global(th:not(.numeric)) { white-space: normal }
 }
 
 @media (48rem < width < 60rem) {

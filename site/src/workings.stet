@@ -4,7 +4,7 @@ import extra/data_table { column }
 import widgets/tabs
 import ./calendar { Snapshot, quarter_name }
 import ./close_rates { CloseRate }
-import ./forecast { Forecast }
+import ./forecast { Forecast, StageForecast }
 import ./ranges { Range, RangedForecast }
 import ./words { dollars, percent }
 
@@ -15,31 +15,26 @@ fn Friday.pick(self, then: RangedForecast, now: RangedForecast) -> RangedForecas
   if self == :earlier { then } else { now }
 }
 
-data Row {
-  name: Text,
-  open: Int? = none,
-  team_percent: Int = 0,
-  rate: CloseRate? = none,
-  by_team: Int,
-  by_history: Int,
-}
+// A row is for one stage, for an amount that's added to the stages, or for the total of all those.
+type RowKind = stage(StageForecast) | addition | total
+data Row { name: Text, kind: RowKind, by_team: Int, by_history: Int }
 
+RowKind is fields.Fields
 Row is fields.Fields
 
 fn rows_of(made: Forecast) -> List<Row> {
-  var rows = made.stages.map(row => Row {
+  stages = made.stages.map(row => Row {
     name: row.stage.label,
-    open: row.open,
-    team_percent: row.stage.team_percent,
-    rate: row.rate,
+    kind: :stage(row),
     by_team: row.by_team(),
     by_history: row.by_history(),
   })
 
-  rows.push(Row { name: "Usual latecomers", by_team: 0, by_history: made.latecomers() })
-  rows.push(Row { name: "Already won", by_team: made.won, by_history: made.won })
-  rows.push(Row { name: "Forecast", by_team: made.by_team(), by_history: made.by_history() })
-  rows
+  stages + [
+    Row { name: "Usual latecomers", kind: :addition, by_team: 0, by_history: made.latecomers() },
+    Row { name: "Already won", kind: :addition, by_team: made.won, by_history: made.won },
+    Row { name: "Forecast", kind: :total, by_team: made.by_team(), by_history: made.by_history() },
+  ]
 }
 
 pub view Workings(then: RangedForecast, now: RangedForecast) {
@@ -79,8 +74,8 @@ pub view Workings(then: RangedForecast, now: RangedForecast) {
 view StageTable(made: Forecast) {
   live columns = [
     column("name", "Stage", sortable: false),
-    column("open", "Expected", sortable: false),
-    column("odds", "Odds of closing this quarter", has_data: false),
+    column("open", "Expected", numeric: true, has_data: false),
+    column("odds", "Odds of closing this quarter", cell_class: "odds-cell", has_data: false),
     column("record", "Really won", numeric: true, has_data: false),
     column("by_history", "By history", sortable: false),
     column("by_team", "By the team", sortable: false),
@@ -89,21 +84,22 @@ view StageTable(made: Forecast) {
 
   <data_table.Table table={@table} label="Forecast by stage">
     view cell(row, field) {
-      match field {
-        "name" => <span class.total={row.name == "Forecast"}>{row.name}</span>
-        "open" => if row.open is some(open) { {dollars(open)} }
-        "odds" => if row.rate is some(rate) {
-          <OddsBars team_percent={row.team_percent} rate={rate}/>
-        }
-        "record" => if row.rate is some(rate) { {record(rate)} }
-        "by_history" => "{dollars(row.by_history)}"
-        else => "{dollars(row.by_team)}"
+      match (field, row.kind) {
+        ("name", _) => <span class.total={row.kind == :total}>{row.name}</span>
+        ("open", :stage(part)) => "{dollars(part.open)}"
+        ("odds", :stage(part)) => <OddsBars part={part}/>
+        ("record", :stage(part)) => "{record(part.rate)}"
+        ("by_history", _) => "{dollars(row.by_history)}"
+        ("by_team", _) => "{dollars(row.by_team)}"
+        else => {}
       }
     }
   </data_table.Table>
 }
 
-view OddsBars(team_percent: Int, rate: CloseRate) {
+view OddsBars(part: StageForecast) {
+  (team_percent, rate) = (part.stage.team_percent, part.rate)
+
   <div class="odds">
     <p class="tone-team"><span style.width="{team_percent}%"></span>"Team {team_percent}%"</p>
     <p class="tone-history">
