@@ -13,14 +13,15 @@ pub view DealTable(deals: List<Deal>, moves: List<Move>, span: Span, filter: Fil
   var query = Query { page_size: 10 }
   var opened: Size? = none
 
+  // deal_table.css goes by these classes to choose the columns that a screen has room for.
   live columns = [
-    column("account", "Account"),
-    column("owner", "Salesperson"),
-    column("origin", "Came from", cell_class: "wide-only"),
-    column("stage", "Stage at the start", cell_class: "wide-only"),
+    column("account", "Account", cell_class: "name"),
+    column("owner", "Salesperson", cell_class: "name"),
+    column("origin", "Came from", cell_class: "desktop-up"),
+    column("stage", "Stage at the start", cell_class: "desktop-up"),
     column("fate", "By {day_name(span.to)}", cell_class: "card-top"),
-    column("postponements", "Postponed"),
-    column("before", "Size before", cell_class: "wide-only", also_shows: ["written.before"]),
+    column("postponements", "Postponed", cell_class: "not-on-tablet"),
+    column("before", "Size before", cell_class: "laptop-up", also_shows: ["written.before"]),
     column("change", "Change", also_shows: ["written.change"]),
     column("after", "Size after", also_shows: ["written.after"]),
     column("share", "In selection", also_shows: ["written.share"]),
@@ -61,6 +62,10 @@ pub view DealTable(deals: List<Deal>, moves: List<Move>, span: Span, filter: Fil
       label="Deals"
       empty="No deals fit. Clear the selection, or pick other weeks."
     >
+      // The table puts a column's class on its cells, but not on its heading.
+      view header(index, shown) {
+        <data_table.Header table={@table} index={index} column={shown} class={shown.cell_class}/>
+      }
       view cell(row, field) {
         match field {
           "account" => <button class="link row-link" on.click={@opened = row.deal}>
