@@ -2,6 +2,7 @@
 import icons { Icon }
 import ./fates { Move }
 import ./filters { Filter, Group, delay_groups, owner_groups, stage_groups }
+import ./lengths { percent_length }
 import ./room { Room, fullest_filters, fullest_parts }
 import ./words { deal_count, thousands }
 
@@ -75,10 +76,7 @@ view BarChart(
         <span>"{tally.group.label()} "</span>
         <span class="track">
           for (sink, amount) in tally.by_sink if amount > 0 key sink {
-            <span
-              class="tone-{sink.name}"
-              style.width="{(100.0 * F64(amount) / F64(@longest)).round_to(1)}%"
-            ></span>
+            <span class="tone-{sink.name}" style.width="{percent_length(amount, @longest)}%"></span>
           }
         </span>
         <b>"{thousands(tally.amount)} "</b>

@@ -6,6 +6,7 @@ import ./deals { Deal }
 import ./diary { events_until, promises_until }
 import ./effects { Odds }
 import ./fates { Move }
+import ./lengths { percent_length }
 import ./words { signed_dollars }
 
 pub view DealSheet(deal: Deal, move: Move, odds: Odds, week: Week, quarter: Quarter, on.close) {
@@ -49,23 +50,22 @@ pub view DealSheet(deal: Deal, move: Move, odds: Odds, week: Week, quarter: Quar
 view Promises(deal: Deal, week: Week, quarter: Quarter) {
   promises = promises_until(deal, week)
   quarter_end = last_week(quarter)
-  length = max(promises.map(promise => promise.due).max() else 0, quarter_end) - deal.opened
+  last_drawn = max(promises.map(promise => promise.due).max() else 0, quarter_end)
+  length = max(last_drawn - deal.opened, 1)
 
   <div class="promises">
-    <div class="quarter-end" style.left="{scaled(quarter_end - deal.opened, length)}%">
+    <div class="quarter-end" style.left="{percent_length(quarter_end - deal.opened, length)}%">
       <span class="muted">"Quarter ends"</span>
     </div>
     for promise in promises {
       <p class={if promise.due > quarter_end { "tone-pushed" } else { "tone-open" }}>
         <span
           class="bar"
-          style.margin-left="{scaled(promise.made - deal.opened, length)}%"
-          style.width="{scaled(promise.due - promise.made, length)}%"
+          style.margin-left="{percent_length(promise.made - deal.opened, length)}%"
+          style.width="{percent_length(promise.due - promise.made, length)}%"
         ></span>
         <span class="date">{date_name(promise.due, quarter)}</span>
       </p>
     }
   </div>
 }
-
-fn scaled(weeks: Int, length: Int) -> F64 { (100.0 * F64(weeks) / F64(max(length, 1))).round_to(1) }

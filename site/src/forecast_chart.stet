@@ -1,6 +1,7 @@
 // Both forecasts, week by week, against the target, with a band for history's range.
 import ./calendar { Snapshot, Span, weeks_in_quarter }
 import ./forecast { Forecast }
+import ./lengths { percent_beyond, percent_length }
 import ./ranges { RangedForecast }
 import ./words { roughly }
 
@@ -116,10 +117,6 @@ fn point(snapshot: Snapshot, amount: Int, ceiling: Int) -> Text {
 }
 
 // These two give a place in the plot, as percentages from its top left corner.
-fn across(snapshot: Snapshot) -> F64 {
-  (100.0 * F64(snapshot.number) / F64(weeks_in_quarter)).round_to(1)
-}
+fn across(snapshot: Snapshot) -> F64 { percent_length(snapshot.number, weeks_in_quarter) }
 
-fn down(amount: Int, ceiling: Int) -> F64 {
-  (100.0 - 100.0 * F64(amount) / F64(ceiling)).round_to(2)
-}
+fn down(amount: Int, ceiling: Int) -> F64 { percent_beyond(amount, ceiling, decimals: 2) }

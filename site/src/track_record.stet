@@ -1,6 +1,7 @@
 // How both forecasts did in earlier quarters, when they were made just as far in.
 import ./calendar { Snapshot, quarter_name }
 import ./deals { Deal }
+import ./lengths { percent_length }
 import ./trials { trials_before }
 import ./words { percent, roughly }
 
@@ -47,7 +48,7 @@ pub view TrackRecord(deals: List<Deal>, now: Snapshot) {
 view AmountRow(label: Str, amount: Int, longest: Int, note: Str = "", ...p) {
   <p class="line" ...>
     <span>"{label} "</span>
-    <span class="bar" style.width="{(100.0 * F64(amount) / F64(longest)).round_to(1)}%"></span>
+    <span class="bar" style.width="{percent_length(amount, longest)}%"></span>
     <b>"{roughly(amount)} "</b>
     <span class="muted">{note}</span>
   </p>

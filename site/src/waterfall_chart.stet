@@ -4,6 +4,7 @@ import ./effects { Line, Odds, odds_of, part_of }
 import ./fates { Move }
 import ./filters { Filter }
 import ./forecast { Forecast, Forecaster }
+import ./lengths { percent_length }
 import ./room { Room, fullest_filters }
 import ./waterfall { Waterfall, effects_by_owner, waterfall }
 import ./words { dollars, signed_dollars }
@@ -181,5 +182,5 @@ fn extremes(amounts: [Int]) -> (Int, Int) {
 }
 
 fn Scale.across(self, amount: Int) -> F64 {
-  (100.0 * F64(amount - @low) / F64(@high - @low)).round_to(2)
+  percent_length(amount - @low, @high - @low, decimals: 2)
 }
