@@ -1,24 +1,27 @@
 // Both forecasts, week by week, against the target, with a band for history's range.
 import ./calendar { Snapshot, Span, weeks_in_quarter }
-import ./forecast { Forecast }
+import ./forecast { Forecast, Forecaster }
 import ./lengths { percent_beyond, percent_length }
 import ./ranges { RangedForecast }
 import ./words { roughly }
 
 const million = 1_000_000
 
-table Series | label: Str {
-  team       | "The team’s figure"
-  history    | "History’s forecast"
-  won        | "Won so far"
+// One of the chart's lines.
+type Series = figure(Forecaster) | won
+
+const all_series: List<Series> = [:figure(:team), :figure(:history), :won]
+
+fn Series.name(self) -> Text {
+  if self is :figure(forecaster) { forecaster.name } else { "won" }
+}
+
+fn Series.label(self) -> Text {
+  if self is :figure(forecaster) { forecaster.label } else { "Won so far" }
 }
 
 fn Series.amount(self, made: Forecast) -> Int {
-  match self {
-    :team => made.by_team()
-    :history => made.by_history()
-    :won => made.won
-  }
+  if self is :figure(forecaster) { made.figure(forecaster) } else { made.won }
 }
 
 pub view ForecastChart(weeks: List<RangedForecast>, span: Span, target: Int) {
@@ -31,7 +34,9 @@ pub view ForecastChart(weeks: List<RangedForecast>, span: Span, target: Int) {
         <p>"Each point forecasts the whole quarter from what was known that Friday."</p>
       </hgroup>
       <ul class="legend">
-        for series in Series.all { <li class="keyed tone-{series.name}">{series.label}</li> }
+        for series in all_series key series {
+          <li class="keyed tone-{series.name()}">{series.label()}</li>
+        }
         <li class="keyed band tone-history">"History’s range"</li>
         <li class="keyed dashed">"Target, {roughly(target)}"</li>
       </ul>
@@ -58,8 +63,8 @@ pub view ForecastChart(weeks: List<RangedForecast>, span: Span, target: Int) {
       }
       <svg viewBox="0 0 100 100" preserveAspectRatio="none" aria-hidden="true">
         <polygon class="band tone-history" points={band_points(weeks, @ceiling)}/>
-        for series in Series.all {
-          <polyline class="tone-{series.name}" points={points(series, weeks, @ceiling)}/>
+        for series in all_series key series {
+          <polyline class="tone-{series.name()}" points={points(series, weeks, @ceiling)}/>
         }
       </svg>
       for week in weeks key week.forecast.snapshot {
@@ -71,7 +76,7 @@ pub view ForecastChart(weeks: List<RangedForecast>, span: Span, target: Int) {
 
 view WeekMarks(week: RangedForecast, ceiling: Int) {
   made = week.forecast
-  figures = Series.all.map(series => "{series.name} {roughly(series.amount(made))}")
+  figures = all_series.map(series => "{series.name()} {roughly(series.amount(made))}")
   ending = if week.range is some(range) { ", range {range.in_brief()}" } else { "" }
   label = "{made.snapshot.day_name()}: {figures.join(", ")}{ending}"
 
@@ -83,8 +88,8 @@ view WeekMarks(week: RangedForecast, ceiling: Int) {
     aria-label={label}
     data-tip={label}
   >
-    for series in Series.all {
-      <span class="tone-{series.name}" style.top="{down(series.amount(made), ceiling)}%"></span>
+    for series in all_series key series {
+      <span class="tone-{series.name()}" style.top="{down(series.amount(made), ceiling)}%"></span>
     }
   </div>
 }

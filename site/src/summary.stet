@@ -1,5 +1,5 @@
 // The headline, and the quarter's main figures.
-import ./forecast { Forecast }
+import ./forecast { Forecast, Forecaster }
 import ./ranges { Range, RangedForecast }
 import ./words { percent, roughly }
 
@@ -27,7 +27,7 @@ pub view Summary(then: Forecast, latest: RangedForecast, target: Int) {
       </Figure>
       <Figure
         class="tone-team"
-        label="The team’s figure"
+        label={Forecaster.team.label}
         data-tip="What’s won, plus each expected deal at the team’s odds for its stage"
         amount={@now.by_team()}
       >
@@ -35,7 +35,7 @@ pub view Summary(then: Forecast, latest: RangedForecast, target: Int) {
       </Figure>
       <Figure
         class="tone-history"
-        label="History’s forecast"
+        label={Forecaster.history.label}
         data-tip="What’s won, plus each expected deal at its stage’s real close rate, plus the usual latecomers"
         amount={@now.by_history()}
         range={latest.range}
@@ -59,8 +59,9 @@ fn headline(then: Forecast, now: Forecast) -> Text {
   if now.snapshot == then.snapshot { return "Pick two different weeks to see what changed" }
   weeks = (now.snapshot.number - then.snapshot.number).with_noun("week", "weeks")
   change = now.by_team() - then.by_team()
-  if change == 0 { return "The team’s figure held for {weeks}" }
-  "The team’s figure {if change < 0 { "fell" } else { "rose" }} {roughly(change.abs())} in {weeks}"
+  figure = Forecaster.team.label
+  if change == 0 { return "{figure} held for {weeks}" }
+  "{figure} {if change < 0 { "fell" } else { "rose" }} {roughly(change.abs())} in {weeks}"
 }
 
 fn against_target(made: Forecast, target: Int) -> Text {
