@@ -8,14 +8,6 @@
   --background: var(--card);
   --paper: light-dark(#f6f3ed, #131211);
   --tone: light-dark(#566475, #9aa7b6);
-
-  /* The room that a heading keeps for "Clear", which is larger by touch. */
-  --clear-width: 5.25rem;
-  --clear-height: 1.625rem;
-}
-
-@media (any-pointer: coarse) {
-  :root { --clear-width: 5.75rem; --clear-height: 2.25rem }
 }
 
 /* Each of these classes sets the color that the marks inside it are drawn in. */
@@ -90,6 +82,38 @@ main { padding: 1.25rem var(--gutter) 2rem }
   gap: 0.5rem 1rem;
   margin-bottom: 0.75rem;
 }
+
+/* A heading keeps room for "Clear" even while that's hidden. The button is larger by touch. */
+.beside-clear { align-content: center; min-height: var(--clear-height); padding-right: var(--clear-width) }
+.panel { --clear-width: 5.25rem; --clear-height: 1.625rem }
+
+@media (any-pointer: coarse) {
+  .panel { --clear-width: 5.75rem; --clear-height: 2.25rem }
+}
+
+/* The small capitals over a chart. */
+.chart-title {
+  color: var(--muted-foreground);
+  font-size: 0.7rem;
+  font-weight: 600;
+  letter-spacing: 0.06em;
+  line-height: 1.5;
+  text-transform: uppercase;
+}
+
+/* A chart's row that can be chosen. Its shading reaches a little beyond the chart on each side. */
+.chart-row {
+  display: grid;
+  align-items: center;
+  width: calc(100% + 0.8rem);
+  margin: 0 -0.4rem;
+  padding: 0 0.4rem;
+  border-radius: 5px;
+  text-align: left;
+}
+
+.chart-row:hover { background: var(--secondary) }
+.chart-row[aria-pressed="true"] { background: var(--accent); font-weight: 700 }
 
 /* Its children lie over each other, so it's as large as the largest, even if that's unseen. */
 .layers { display: grid }

@@ -1,7 +1,6 @@
 .breakdown { outline: none }
 .breakdown > header { position: relative; display: grid; grid-template-columns: minmax(0, 1fr) }
-header button { position: absolute; top: 0; right: 0 }
-h2 { align-content: center; min-height: var(--clear-height); padding-right: var(--clear-width) }
+.clear { position: absolute; top: 0; right: 0 }
 
 .charts {
   display: grid;
@@ -13,32 +12,14 @@ h2 { align-content: center; min-height: var(--clear-height); padding-right: var(
 
 .titles { display: flex; justify-content: space-between; margin-bottom: 0.2rem }
 
-.titles > * {
-  color: var(--muted-foreground);
-  font-size: 0.7rem;
-  font-weight: 600;
-  letter-spacing: 0.06em;
-  line-height: 1.5;
-  text-transform: uppercase;
-}
-
-.charts button {
-  display: grid;
+.chart-row {
   grid-template-columns: 6rem 1fr 3.4rem 1.6rem;
-  align-items: center;
   gap: 0.4rem;
-  width: calc(100% + 0.8rem);
   min-height: 1.7rem;
-  margin: 0 -0.4rem;
-  padding: 0 0.4rem;
-  border-radius: 5px;
   font-size: 0.8rem;
-  text-align: left;
   white-space: nowrap;
 }
 
-.charts button:hover { background: var(--secondary) }
-.charts button[aria-pressed="true"] { background: var(--accent); font-weight: 700 }
 .has-choice [aria-pressed="false"] .track { opacity: 0.3 }
 
 .track { display: flex; height: 0.85rem }

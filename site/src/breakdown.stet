@@ -1,5 +1,5 @@
 // The charts of salespeople, stages and postponements, for whatever has been clicked on.
-import icons { Icon }
+import ./clear_button { ClearButton }
 import ./fates { Move }
 import ./filters { Filter, Group, delay_groups, owner_groups, stage_groups }
 import ./lengths { percent_length }
@@ -12,16 +12,14 @@ pub view Breakdown(moves: List<Move>, filter: Filter, on.filter: Filter) {
   <section class="panel breakdown" tabindex="-1">
     <header class="layers">
       <hgroup role="status">
-        <h2>{filter.part.label()}</h2>
+        <h2 class="beside-clear">{filter.part.label()}</h2>
         <p>{filter.describe(moves)}</p>
       </hgroup>
       <hgroup class="unseen">
-        <h2><Room texts={fullest_parts.map(part => part.label())}/></h2>
+        <h2 class="beside-clear"><Room texts={fullest_parts.map(part => part.label())}/></h2>
         <p><Room texts={fullest_filters.map(fullest => fullest.named_after(@whole))}/></p>
       </hgroup>
-      if filter != Filter {} {
-        <button class="small" on.click={on.filter(Filter {})}><Icon name={icons.x}/>"Clear"</button>
-      }
+      <ClearButton class="clear" filter={filter} on.filter={on.filter(value)}/>
     </header>
     <div class="charts">
       <BarChart
@@ -65,10 +63,13 @@ view BarChart(
   live has_choice = groups.any(group => filter.has(group))
 
   <div role="group" aria-label={title} class.has-choice={@has_choice} ...>
-    <div class="titles"><h3>{title}</h3><span aria-hidden="true">"Deals"</span></div>
+    <div class="titles">
+      <h3 class="chart-title">{title}</h3>
+      <span class="chart-title" aria-hidden="true">"Deals"</span>
+    </div>
     for tally in @tallies {
       <button
-        class="plain"
+        class="plain chart-row"
         aria-label="{tally.group.phrase()}: {thousands(tally.amount)} in {deal_count(tally.deals)}"
         aria-pressed={filter.has(tally.group)}
         on.click={on.filter(filter.toggle_group(tally.group))}

@@ -1,13 +1,4 @@
-.ends {
-  display: flex;
-  justify-content: space-between;
-  color: var(--muted-foreground);
-  font-size: 0.7rem;
-  font-weight: 600;
-  letter-spacing: 0.06em;
-  text-transform: uppercase;
-}
-
+.ends { display: flex; justify-content: space-between; line-height: inherit }
 .flow-chart { display: flex; flex: 1; min-height: 26rem; padding: 0 11.25rem 0 4.75rem }
 .ribbons { position: relative; flex: 3 }
 svg { position: absolute; width: 100%; height: 100% }

@@ -25,7 +25,7 @@ pub view FlowChart(
         </p>
       </hgroup>
     </header>
-    <div class="ends">
+    <div class="ends chart-title">
       <span>"From {day_name(span.from)}"</span><span>"By {day_name(span.to)}"</span>
     </div>
     <div class="flow-chart" class.filtered={filter != Filter {}}>

@@ -1,45 +1,30 @@
 #moved { --label: 8rem; --amount: 5rem; --row: 1.75rem; outline: none }
 
-/* "Clear" has its room even while it's hidden, so that nothing moves when it appears. */
-#moved > header { display: grid; grid-template-columns: minmax(0, 1fr) var(--clear-width) auto; column-gap: 0.5rem }
-.clear { grid-area: 1 / 2; justify-self: end }
-.segmented { grid-area: 1 / 3 }
+#moved > header { display: grid; grid-template-columns: minmax(0, 1fr); column-gap: 0.5rem }
+hgroup, .clear { grid-area: 1 / 1 }
+.clear { justify-self: end }
+.segmented { grid-area: 2 / 1; justify-self: start }
+
+/* On a wider screen, the switch comes up beside the heading, and "Clear" has a column between them. */
+@media (width >= 44rem) {
+  #moved > header { grid-template-columns: minmax(0, 1fr) var(--clear-width) auto }
+  .beside-clear { min-height: 0; padding-right: 0 }
+  .clear { grid-area: 1 / 2 }
+  .segmented { grid-area: 1 / 3 }
+}
 
 .sides { display: grid; grid-template-columns: minmax(0, 2fr) minmax(19rem, 1fr); column-gap: 2.5rem }
 .sides > div { display: grid; grid-row: span 3; grid-template-rows: subgrid }
 .salespeople { --label: 6rem }
-
-h3 {
-  align-items: end;
-  margin-bottom: 0.2rem;
-  color: var(--muted-foreground);
-  font-size: 0.7rem;
-  font-weight: 600;
-  letter-spacing: 0.06em;
-  line-height: 1.5;
-  text-transform: uppercase;
-}
+h3 { align-items: end; margin-bottom: 0.2rem }
 
 ol { display: grid; align-self: start; grid-auto-rows: minmax(var(--row), 1fr); margin: 0; padding: 0; font-size: 0.8rem; line-height: 1.15 }
-li, li button { display: grid; grid-template-columns: var(--label) var(--amount) 1fr; align-items: center; gap: 0 }
+li, .chart-row { display: grid; grid-template-columns: var(--label) var(--amount) 1fr; align-items: center; gap: 0 }
 li { margin: 0; box-shadow: 0 1px var(--secondary) }
 b { text-align: right; white-space: nowrap }
 
-li button {
-  grid-column: 1 / -1;
-  align-self: stretch;
-  width: calc(100% + 0.8rem);
-  min-height: 0;
-  margin: 0 -0.4rem;
-  padding: 0 0.4rem;
-  border: 0;
-  border-radius: 5px;
-  font: inherit;
-  text-align: left;
-}
-
-li button:hover { background: var(--secondary) }
-li button[aria-pressed="true"] { background: var(--accent); box-shadow: inset 0 0 0 1px var(--foreground); font-weight: 700 }
+.chart-row { grid-column: 1 / -1; align-self: stretch; min-height: 0; border: 0; font: inherit }
+.chart-row[aria-pressed="true"] { box-shadow: inset 0 0 0 1px var(--foreground) }
 button .label { text-decoration: underline dotted var(--input); text-underline-offset: 3px }
 
 .lane { position: relative; align-self: stretch; margin-left: 0.75rem }
@@ -68,19 +53,12 @@ li:first-child .joint { display: none }
   .waterfall:not(:has(.tone-other_deals)) { padding-bottom: var(--row) }
 }
 
-@media (width < 44rem) {
-  #moved > header { grid-template-columns: minmax(0, 1fr) }
-  hgroup, .clear { grid-area: 1 / 1 }
-  h2 { align-content: center; min-height: var(--clear-height); padding-right: var(--clear-width) }
-  .segmented { grid-area: 2 / 1; justify-self: start }
-}
-
 @media (width < 30rem) {
   #moved { --label: 6rem; --amount: 4.7rem; --row: 2.25rem }
 }
 
 @media (forced-colors: active) {
-  li button[aria-pressed="true"] {
+  .chart-row[aria-pressed="true"] {
     forced-color-adjust: none;
     background: Highlight;
     box-shadow: none;

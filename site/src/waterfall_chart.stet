@@ -1,5 +1,5 @@
 // Draws what moved the forecast. The waterfall runs down the page, so that it fits a phone.
-import icons { Icon }
+import ./clear_button { ClearButton }
 import ./effects { Line, Odds, odds_of, part_of }
 import ./fates { Move }
 import ./filters { Filter }
@@ -24,16 +24,12 @@ pub view WaterfallChart(
   <section class="panel" id="moved" tabindex="-1">
     <header>
       <hgroup>
-        <h2>"What moved the forecast"</h2>
+        <h2 class="beside-clear">"What moved the forecast"</h2>
         <p>
           "Each deal counts at its stage’s odds, so a win adds only what wasn’t counted on. Click a step to list its deals."
         </p>
       </hgroup>
-      if filter != Filter {} {
-        <button class="small clear" on.click={on.filter(Filter {})}>
-          <Icon name={icons.x}/>"Clear"
-        </button>
-      }
+      <ClearButton class="clear" filter={filter} on.filter={on.filter(value)}/>
       <div class="segmented" role="group" aria-label="Forecast to explain">
         for choice in Forecaster.all {
           <button aria-pressed={choice == @forecaster} on.click={@forecaster = choice}>
@@ -89,7 +85,7 @@ view StepRow(line: Line, from: Int, scale: Scale, filter: Filter, on.filter: Fil
   <li class="tone-{line.step.name}">
     if part_of(line.step) is some(part) {
       <button
-        class="plain"
+        class="plain chart-row"
         aria-pressed={part == filter.part}
         on.click={on.filter(filter.toggle_part(part))}
       >
@@ -115,7 +111,7 @@ view Salespeople(odds: Odds, moves: List<Move>, filter: Filter, on.filter: Filte
       for total in @totals {
         <li class="tone-{odds.forecaster.name}">
           <button
-            class="plain"
+            class="plain chart-row"
             aria-pressed={filter.has(:owner(total.owner))}
             on.click={on.filter(filter.toggle_group(:owner(total.owner)))}
           >
@@ -147,7 +143,7 @@ view Lane(from: Int, to: Int, scale: Scale) {
 
 // Names what a chart has been narrowed to, and keeps room to name any of `fullest`.
 view Title(name: Str, filter: Filter, fullest: List<Filter>) {
-  <h3 class="layers">
+  <h3 class="chart-title layers">
     <span>{filter.named_after(name)}</span>
     <Room texts={fullest.map(other => other.named_after(name))}/>
   </h3>
