@@ -1,4 +1,5 @@
 @import "stet/look";
+@import "./high_contrast.css";
 
 @palette { color: #33475e; gray: warm }
 
@@ -19,6 +20,10 @@
 .tone-grew { --tone: light-dark(#86a632, #b1cf5e) }
 .tone-team { --tone: light-dark(#8a4fc7, #bb90ec) }
 .tone-history, .tone-close_rates, .tone-latecomers { --tone: light-dark(#1f2a37, #e8e4dc) }
+
+/* A mark is a chart's bar or dot. High contrast takes backgrounds away, but a mark keeps its own, and
+   so does a swatch. */
+.mark, .keyed::before { background: var(--tone); forced-color-adjust: none }
 
 html, body { background: var(--paper) }
 html { scroll-padding-top: 4.5rem }
@@ -128,15 +133,4 @@ main { padding: 1.25rem var(--gutter) 2rem }
   height: 0.65em;
   margin-right: 0.45em;
   border-radius: 2px;
-  background: var(--tone);
-}
-
-/* High contrast takes away every background that doesn't say `forced-color-adjust: none`, so each
-   chart's bars say that. What's chosen is in Highlight, as the look's own controls are. */
-@media (forced-colors: active) {
-  .keyed::before { forced-color-adjust: none }
-
-  /* The usual ones are too pale against white. */
-  .tone-pushed { --tone: light-dark(#b8720a, #efae45) }
-  .tone-grew { --tone: light-dark(#6b8a1c, #b1cf5e) }
 }

@@ -23,7 +23,6 @@
 .has-choice [aria-pressed="false"] .track { opacity: 0.3 }
 
 .track { display: flex; height: 0.85rem }
-.track span { background: var(--tone) }
 b, .count { text-align: right }
 .count { color: var(--muted-foreground) }
 
@@ -32,13 +31,5 @@ b, .count { text-align: right }
 }
 
 @media (prefers-reduced-motion: no-preference) {
-  .track span { transition: width 0.3s }
-}
-
-@media (forced-colors: active) {
-  .charts button { border-color: Canvas }
-  .charts button[aria-pressed="true"] { forced-color-adjust: none; background: Highlight; color: HighlightText }
-  .count { color: inherit }
-  .track { forced-color-adjust: none; background: Canvas; outline: 1px solid Canvas }
-  .has-choice [aria-pressed="false"] .track { opacity: 1 }
+  .mark { transition: width 0.3s }
 }

@@ -77,7 +77,10 @@ view BarChart(
         <span>"{tally.group.label()} "</span>
         <span class="track">
           for (sink, amount) in tally.by_sink if amount > 0 key sink {
-            <span class="tone-{sink.name}" style.width="{percent_length(amount, @longest)}%"></span>
+            <span
+              class="mark tone-{sink.name}"
+              style.width="{percent_length(amount, @longest)}%"
+            ></span>
           }
         </span>
         <b>"{thousands(tally.amount)} "</b>

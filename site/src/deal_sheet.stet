@@ -60,7 +60,7 @@ view Promises(deal: Deal, week: Week, quarter: Quarter) {
     for promise in promises {
       <p class={if promise.due > quarter_end { "tone-pushed" } else { "tone-open" }}>
         <span
-          class="bar"
+          class="mark bar"
           style.margin-left="{percent_length(promise.made - deal.opened, length)}%"
           style.width="{percent_length(promise.due - promise.made, length)}%"
         ></span>

@@ -27,10 +27,3 @@
   #deals :global(tr > :not(:first-child)) { padding-left: 0.3rem }
   #deals :global(tr > :not(:last-child)) { padding-right: 0.3rem }
 }
-
-@media (forced-colors: active) {
-  #deals :global([aria-current="page"]) { forced-color-adjust: none; background: Highlight; color: HighlightText }
-
-  /* The browser draws its own arrow here, so the look's needs no room. */
-  #deals :global(.table-order select) { padding-right: 0.25rem }
-}

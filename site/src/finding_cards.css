@@ -18,8 +18,3 @@ button:hover { border-color: var(--tone) }
 button[aria-pressed="true"] { border-color: var(--tone); background: color-mix(in srgb, var(--tone) 12%, var(--card)) }
 b { flex: none; color: color-mix(in srgb, var(--tone) 85%, var(--foreground)); font-size: 1.9rem }
 u.layers { display: inline-grid; color: var(--muted-foreground); text-underline-offset: 2px; white-space: nowrap }
-
-@media (forced-colors: active) {
-  button[aria-pressed="true"] { forced-color-adjust: none; border-color: Highlight; background: Highlight; color: HighlightText }
-  [aria-pressed="true"] :is(b, u.layers) { color: inherit }
-}

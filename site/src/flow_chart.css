@@ -13,7 +13,6 @@ svg { position: absolute; width: 100%; height: 100% }
   padding: 0;
   border: 0;
   border-radius: 0;
-  background: var(--tone);
 }
 
 .tag {
@@ -100,21 +99,4 @@ path { fill: var(--tone); vector-effect: non-scaling-stroke }
   .flow-chart { padding: 0 5.5rem 0 4.25rem }
   .into-details, .details { display: none }
   .bridge { display: grid; grid-template-columns: repeat(3, auto) }
-}
-
-@media (forced-colors: active) {
-  .node { forced-color-adjust: none }
-  .node:focus-visible { outline-color: CanvasText }
-  .tag { color: CanvasText }
-  .tag > * { background: Canvas }
-  .sources .tag > * { justify-self: end }
-  .sinks .tag > * { justify-self: start }
-  .node[aria-pressed="true"] { box-shadow: 0 0 0 1px Canvas, 0 0 0 4px Highlight }
-  .node[aria-pressed="true"] .tag > * { background: Highlight; color: HighlightText }
-
-  /* The outline takes no clicks, or a second one could land on it and not where the first did. */
-  .ribbon { stroke: var(--tone); pointer-events: fill }
-  .ribbon[aria-pressed="true"] { stroke: Highlight; stroke-width: 4px }
-  .ribbon:focus-visible { stroke: CanvasText }
-  .caption { outline: 1px solid }
 }

@@ -56,7 +56,7 @@ view Column(bars: List<Bar>, chosen: Part, on.pick: Part, ...div) {
   <div class="column" ...>
     for bar in bars {
       <button
-        class="plain node tone-{tone(bar.part)}"
+        class="plain mark node tone-{tone(bar.part)}"
         style.top="{bar.top.round_to(2)}%"
         style.height="{bar.height.round_to(2)}%"
         data-tip={meaning(bar.part)}

@@ -27,24 +27,15 @@ polyline { fill: none; stroke: var(--tone); stroke-width: 2.5px; vector-effect: 
 .week { width: calc(100% / 13); height: 100%; border-radius: 4px; translate: -50% }
 .week:hover { background: linear-gradient(var(--input), var(--input)) center / 1px 100% no-repeat }
 
-.week span {
+.week .mark {
   left: 50%;
   width: 11px;
   height: 11px;
   border: 2px solid var(--card);
   border-radius: 50%;
   translate: -50% -50%;
-  background: var(--tone);
 }
 
 @media (width < 28rem) {
   .day.minor { display: none }
-}
-
-@media (forced-colors: active) {
-  .week span { forced-color-adjust: none; border-color: Canvas }
-  .dashed::before { border-color: CanvasText }
-  .band { stroke: var(--tone); stroke-dasharray: 1 2; vector-effect: non-scaling-stroke }
-  .band::before { outline: 1px dotted var(--tone) }
-  .span { border-inline: 2px solid Highlight }
 }

@@ -89,7 +89,10 @@ view WeekMarks(week: RangedForecast, ceiling: Int) {
     data-tip={label}
   >
     for series in all_series key series {
-      <span class="tone-{series.name()}" style.top="{down(series.amount(made), ceiling)}%"></span>
+      <span
+        class="mark tone-{series.name()}"
+        style.top="{down(series.amount(made), ceiling)}%"
+      ></span>
     }
   </div>
 }

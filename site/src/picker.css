@@ -25,8 +25,3 @@ li.chosen { color: var(--foreground); font-weight: 700 }
   .timeline { order: 1; flex-basis: 100% }
   ol { display: none }
 }
-
-/* The browser would fill the track to the left of each thumb, as if those weeks were chosen. */
-@media (forced-colors: active) {
-  .timeline :global(input) { appearance: none; forced-color-adjust: none }
-}

@@ -11,9 +11,5 @@ h3 { font-size: 0.8rem; line-height: 1.6 }
   white-space: nowrap;
 }
 
-.bar { height: 0.6rem; background: var(--tone) }
+.bar { height: 0.6rem }
 b, .muted { text-align: right }
-
-@media (forced-colors: active) {
-  .bar { forced-color-adjust: none }
-}

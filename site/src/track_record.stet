@@ -48,7 +48,7 @@ pub view TrackRecord(deals: List<Deal>, now: Snapshot) {
 view AmountRow(label: Str, amount: Int, longest: Int, note: Str = "", ...p) {
   <p class="line" ...>
     <span>"{label} "</span>
-    <span class="bar" style.width="{percent_length(amount, longest)}%"></span>
+    <span class="mark bar" style.width="{percent_length(amount, longest)}%"></span>
     <b>"{roughly(amount)} "</b>
     <span class="muted">{note}</span>
   </p>

@@ -28,7 +28,7 @@ b { text-align: right; white-space: nowrap }
 button .label { text-decoration: underline dotted var(--input); text-underline-offset: 3px }
 
 .lane { position: relative; align-self: stretch; margin-left: 0.75rem }
-.bar { position: absolute; top: calc(50% - 0.5rem); height: 1rem; background: var(--tone) }
+.bar { position: absolute; top: calc(50% - 0.5rem); height: 1rem }
 
 /* A line runs up from where a bar begins to the bar above. For the salespeople, that marks $0. */
 .joint { position: absolute; bottom: calc(50% - 0.5rem); height: calc(100% + 1rem); margin-left: -0.5px; border-left: 1px solid var(--input) }
@@ -55,16 +55,4 @@ li:first-child .joint { display: none }
 
 @media (width < 30rem) {
   #moved { --label: 6rem; --amount: 4.7rem; --row: 2.25rem }
-}
-
-@media (forced-colors: active) {
-  .chart-row[aria-pressed="true"] {
-    forced-color-adjust: none;
-    background: Highlight;
-    box-shadow: none;
-    color: HighlightText;
-  }
-
-  .bar { forced-color-adjust: none }
-  [aria-pressed="true"] .bar { outline: 2px solid Canvas }
 }

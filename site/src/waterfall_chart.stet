@@ -133,7 +133,7 @@ view Change(label: Str, from: Int, amount: Int, scale: Scale) {
 view Lane(from: Int, to: Int, scale: Scale) {
   <span class="lane">
     <span
-      class="bar"
+      class="mark bar"
       style.left="{scale.across(min(from, to))}%"
       style.right="{(100.0 - scale.across(max(from, to))).round_to(2)}%"
     ></span>

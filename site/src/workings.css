@@ -4,7 +4,7 @@ hgroup { flex: 0 1 44rem }
 
 /* The padding is for the label of a bar that's 100% long. */
 .odds p { display: flex; align-items: center; gap: 0.4rem; padding-right: 6.75em; white-space: nowrap }
-.odds span { flex: none; min-width: 1px; height: 0.5rem; background: var(--tone) }
+.odds .mark { flex: none; min-width: 1px; height: 0.5rem }
 
 .workings :global(tr:has(.total)) { --row-background: var(--paper); font-weight: 700 }
 
@@ -20,7 +20,3 @@ hgroup { flex: 0 1 44rem }
 }
 
 .range { margin-top: 0.75rem }
-
-@media (forced-colors: active) {
-  .odds span { forced-color-adjust: none }
-}

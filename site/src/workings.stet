@@ -101,9 +101,11 @@ view OddsBars(part: StageForecast) {
   (team_percent, rate) = (part.stage.team_percent, part.rate)
 
   <div class="odds">
-    <p class="tone-team"><span style.width="{team_percent}%"></span>"Team {team_percent}%"</p>
+    <p class="tone-team">
+      <span class="mark" style.width="{team_percent}%"></span>"Team {team_percent}%"
+    </p>
     <p class="tone-history">
-      <span style.width="{rate.applied_to(100)}%"></span>
+      <span class="mark" style.width="{rate.applied_to(100)}%"></span>
       if rate.seen == 0 { "History –" } else { "History {percent(rate.won, rate.seen)}" }
     </p>
   </div>
