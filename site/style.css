@@ -66,7 +66,7 @@ main { padding: 1.25rem var(--gutter) 2rem }
   .pair { grid-template-columns: minmax(0, 1fr) 25rem }
 }
 
-/* A tooltip often lies over another ribbon, and mustn't take its clicks. */
+/* A tooltip can lie over something else that can be chosen, and mustn't take its clicks. */
 .tip { pointer-events: none }
 
 .panel {

@@ -1,5 +1,6 @@
 import ./calendar { Span, end_of, snapshot_of, week_zero }
-import ./deals { expected_total, won_total }
+import ./deals { won_total }
+import ./examples { expected_total }
 import ./fates { compare }
 import ./flow { Sink, Source }
 import ./forecast { forecast }

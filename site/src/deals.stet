@@ -103,11 +103,6 @@ pub fn Deal.expected_in_stage(self, stage: Stage, now: Snapshot) -> Dollars {
   if @expected_at(now) is some(standing) and standing.stage == stage { standing.amount } else { 0 }
 }
 
-// The money that one snapshot expects its quarter still to bring in.
-pub fn expected_total(deals: [Deal], now: Snapshot) -> Int {
-  deals.sum(deal => deal.expected_amount(now))
-}
-
 // Says whether the deal was won in a week from `since` to `week`, including both.
 pub fn Deal.was_won(self, since: Int, week: Int) -> Bool {
   claim result == (@outcome == :won and since <= @last_entered() <= week)

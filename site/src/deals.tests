@@ -1,4 +1,4 @@
-import ./examples { deal, entry }
+import ./examples { deal, entry, expected_total }
 
 test "a snapshot shows a deal as it stood that week" {
   won = deal(2, [entry(100, 8), entry(120, 8), entry(90, 8)], outcome: :won)

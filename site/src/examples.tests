@@ -1,5 +1,5 @@
-// Short ways for tests to write deals by hand.
-import ./calendar { Week }
+// Short ways for tests to write deals by hand, and to add them up.
+import ./calendar { Snapshot, Week }
 import ./deals { Deal, Dollars, Entry, Outcome, Owner, Stage }
 import ./fates { Detail, Move, Origin }
 
@@ -27,4 +27,9 @@ pub fn move(
   postponements: Int = 0,
 ) -> Move {
   Move { deal: 0, owner, origin, detail, stage, final_stage, before, after, postponements }
+}
+
+// The money that one snapshot expects its quarter still to bring in.
+pub fn expected_total(deals: [Deal], now: Snapshot) -> Int {
+  deals.sum(it => it.expected_amount(now))
 }

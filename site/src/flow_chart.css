@@ -43,6 +43,7 @@ path { fill: var(--tone); vector-effect: non-scaling-stroke }
 
 .caption {
   position: absolute;
+  top: var(--ribbon-middle);
   left: 50%;
   z-index: 2;
   padding: 0.2rem 0.55rem;
@@ -62,7 +63,7 @@ path { fill: var(--tone); vector-effect: non-scaling-stroke }
   svg { position: static; display: block; contain: size }
 
   .caption {
-    top: calc(100% + 0.25rem) !important;
+    top: calc(100% + 0.25rem);
     width: max-content;
     max-width: 100%;
     translate: -50%;

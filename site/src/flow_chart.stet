@@ -111,7 +111,7 @@ view Ribbons(ribbons: List<Ribbon>, moves: List<Move>, filter: Filter, on.pick: 
       <p
         class="caption"
         aria-hidden="true"
-        style.top="{(ribbon.left + ribbon.right + ribbon.height) / 2.0}%"
+        style.--ribbon-middle="{(ribbon.left + ribbon.right + ribbon.height) / 2.0}%"
       >
         {caption(ribbon, moves)}
       </p>

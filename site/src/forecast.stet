@@ -89,6 +89,8 @@ pub fn forecast(deals: [Deal], now: Snapshot) -> Forecast {
   claim result.stages.map(row => row.stage) == Stage.all
   claim every row in result.stages { comes_from(row, known, now) }
 
+  // Any stage would do here, since this only needs the sums of wins and latecomers, which have
+  // none. `forecast_stage` sees to each stage's own sums.
   proof sums_ignore_the_future(deals, :discovery, now)
   proof stages_divide_what_is_expected(deals, now)
   Forecast {

@@ -10,6 +10,12 @@ import ./forecast { Forecast, Forecaster }
 // over.
 pub data Waterfall { first: Int, lines: List<Line>, rounding: Int, second: Int }
 
+// Says whether a salesperson, a stage or postponements are chosen. Part of the flow chart doesn't
+// narrow the steps.
+spec fn is_narrowed(filter: Filter) -> Bool {
+  filter.owner is not none or filter.stage is not none or filter.delays is not none
+}
+
 // What the deals that pass the small charts add to one step.
 spec fn step_total(step: Step, odds: Odds, moves: [Move], filter: Filter) -> Int {
   moves.sum(move => if filter.keeps(move) { amount_of(step, move, odds) } else { 0 })
@@ -39,9 +45,8 @@ pub fn waterfall(
   claim result.first + result.lines.sum(line => line.amount) + result.rounding == result.second
 
   // Every step is there and in order, even at $0.
-  spec is_narrowed = filter != Filter { part: filter.part }
   claim result.lines.map(line => line.step) == Step.all.filter(step => match step {
-    :other_deals => is_narrowed
+    :other_deals => is_narrowed(filter)
     :close_rates | :latecomers => forecaster == :history
     else => true
   })
@@ -77,11 +82,7 @@ pub fn waterfall(
 
 fn deal_lines(odds: Odds, moves: [Move], filter: Filter) -> List<Line> {
   claim result.map(line => line.step)
-    == if filter == Filter { part: filter.part } {
-      deal_steps
-    } else {
-      deal_steps + [Step.other_deals]
-    }
+    == if is_narrowed(filter) { deal_steps + [Step.other_deals] } else { deal_steps }
 
   claim every line in result {
     line.amount
@@ -114,7 +115,7 @@ proof fn steps_divide_the_effects(odds: Odds, moves: [Move], filter: Filter) {
   claim deal_steps.sum(step => step_total(step, odds, moves, filter))
       + others_total(odds, moves, filter)
     == moves.sum(move => effect_of(move, odds))
-  claim if filter == Filter { part: filter.part } { others_total(odds, moves, filter) == 0 }
+  claim if not is_narrowed(filter) { others_total(odds, moves, filter) == 0 }
 
   if moves.size > 0 {
     steps_divide_the_effects(odds, moves[..moves.size - 1], filter)

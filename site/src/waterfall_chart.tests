@@ -1,4 +1,3 @@
-// The figures here are the ticket's own.
 import test_tabs { BrowserTab, css, open_tab, role }
 
 with test_tabs
