@@ -1,5 +1,6 @@
 import test_tabs { BrowserTab, css, open_tab, role }
 import ./screens { Pointer, open_screen }
+import ./tables { cells_under, read_every_page }
 
 with test_tabs
 
@@ -14,12 +15,7 @@ fn read_thousands(size: Str) -> Int {
 
 // Adds up "In selection", through all of the table's pages.
 fn share_total(tab: BrowserTab) -> Int {
-  var total = 0
-  loop {
-    total += tab.texts(css("#deals tbody tr > :nth-child(10)")).sum(size => read_thousands(size))
-    if tab.is_disabled("Next page") { return total }
-    tab.click("Next page")
-  }
+  read_every_page(tab, cells_under("In selection")).sum(size => read_thousands(size))
 }
 
 test "the table has the deals that were clicked on, with the largest share first" {
@@ -94,14 +90,10 @@ test "a search finds a deal, and an empty choice says what to do" {
 test "the table's pages have each chosen deal once, and add up to what was clicked" {
   tab = open_tab("/")
   tab.click(css(".node.tone-shrank"))
-  var accounts = List<Text>(), total = 0
-  loop {
-    accounts += tab.texts(css("#deals .row-link"))
-    total += tab.texts(css("#deals tbody b")).sum(share => read_thousands(share))
-    if tab.is_disabled("Next page") { break }
-    tab.click("Next page")
-  }
-
+  cells = read_every_page(tab, ":is(.row-link, b)")
+  rows = cells.chunks(2).list()
+  accounts = rows.map(row => row[0])
+  total = rows.sum(row => read_thousands(row[1]))
   expect total == 362 and Set.of(accounts).size == accounts.size
   expect tab.is_visible("Shrank: $362k in {accounts.size} deals")
 }

@@ -3,6 +3,7 @@
 import test_tabs { BrowserTab, css, open_tab }
 import ./company { invent_deals }
 import ./model { Story, end_of, in_percent, in_thousands, sizes_lost, stories_of, total, week_of }
+import ./tables { read_every_page }
 
 with test_tabs
 
@@ -123,14 +124,7 @@ fn row_of(story: Story, chosen: [Text]) -> Text {
 
 // Goes through all of the table's pages.
 fn check_deals(tab: BrowserTab, stories: [Story], chosen: [Text]) {
-  var rows = List<Text>()
-  loop {
-    for cells in tab.texts(css("#deals tbody tr > *")).chunks(11) { rows.push(cells.join(" | ")) }
-
-    if tab.count("Next page") == 0 or tab.is_disabled("Next page") { break }
-    tab.click("Next page")
-  }
-
+  rows = read_every_page(tab, "tr > *").chunks(11).map(cells => cells.join(" | "))
   listed = stories.filter(story => story.money(chosen) > 0).sorted_by(story => -story.money(chosen))
   expect rows == listed.map(story => row_of(story, chosen))
   effect = model.with_sign(listed.sum(story => story.effect(model.team_odds)))
@@ -143,7 +137,7 @@ test "the flow and the findings are right for each week, and for each quarter so
   deals = invent_deals()
   quarter = each(1, 2, 3, 4)
   tab = open_tab("/")
-  for to in 0..=if quarter == 4 { 11 } else { 13 } {
+  for to in 0..=model.newest_number(quarter) {
     for from in Set.of([0, min(to, 1), max(to - 1, 0)]) {
       tab.visit("/?quarter=q{quarter}&from={from}&to={to}")
       stories = stories_of(deals, week_of(quarter, from), week_of(quarter, to), end_of(quarter))

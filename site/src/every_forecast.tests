@@ -5,11 +5,12 @@ import ./deals { Deal }
 import ./model {
   Outlook, day_of, end_of, in_brief, in_percent, outlook_in, spread_in, week_of, won_by,
 }
+import ./tables { read_workings }
 
 with test_tabs
 
-// Each quarter of 2026, with its target and the number of its newest week.
-const quarters = [(1, 3_600_000, 13), (2, 3_800_000, 13), (3, 4_000_000, 13), (4, 4_800_000, 11)]
+// Each quarter of 2026, with its target.
+const quarters = [(1, 3_600_000), (2, 3_800_000), (3, 4_000_000), (4, 4_800_000)]
 
 fn style(tab: BrowserTab, selector: Str) -> Text? { tab.attribute(css(selector), "style") }
 
@@ -20,7 +21,8 @@ fn depth(amount: Int, ceiling: Int) -> F64 {
 fn fraction(part: Int, whole: Int) -> F64 { (100.0 * F64(part) / F64(whole)).round_to(1) }
 
 test "each quarter's chart has its own target, and each week's own forecasts and range" {
-  (quarter, target, weeks) = quarters[each(0..4)]
+  (quarter, target) = quarters[each(0..4)]
+  weeks = model.newest_number(quarter)
   deals = invent_deals()
   outlooks = List.filled_by(weeks + 1, i => outlook_in(deals, week_of(quarter, i), end_of(quarter)))
   spreads = List.filled_by(weeks + 1, i => spread_in(deals, week_of(quarter, i), end_of(quarter)))
@@ -106,31 +108,27 @@ fn check_summary(tab: BrowserTab, deals: [Deal], from: Int, to: Int, end: Int, t
       + ["{in_brief(then.history)} on {day_of(from)}"]
 }
 
-fn read_column(tab: BrowserTab, number: Int) -> List<Text> {
-  tab.texts(css(".workings tbody tr > :nth-child({number})")).filter(text => text != "")
-}
-
 fn in_dollars(amounts: [Int]) -> List<Text> { amounts.map(amount => "${amount.with_commas()}") }
 
 fn check_workings(tab: BrowserTab, deals: [Deal], week: Int, end: Int) {
   made = outlook_in(deals, week, end)
   expect tab.has_text(css(".workings hgroup"), "week {week + 13 - end} of the {end / 13} earlier")
-  expect read_column(tab, 2) == in_dollars(made.lines.map(line => line.open))
+  expect read_workings(tab, "Expected") == in_dollars(made.lines.map(line => line.open))
   expect tab.texts(css(".odds .tone-history")) == made.lines.map(line => if line.seen > 0 {
     "History {in_percent(line.closed, line.seen)}"
   } else {
     "History –"
   })
 
-  expect read_column(tab, 4) == made.lines.map(line => if line.seen > 0 {
+  expect read_workings(tab, "Really won") == made.lines.map(line => if line.seen > 0 {
     "{line.closed} of {line.seen}"
   } else {
     "No history"
   })
 
-  expect read_column(tab, 5)
+  expect read_workings(tab, "By history")
     == in_dollars(made.lines.map(line => line.history) + [made.latecomers, made.won, made.history])
-  expect read_column(tab, 6)
+  expect read_workings(tab, "By the team")
     == in_dollars(made.lines.map(line => line.team) + [0, made.won, made.team])
 
   var range = List<Text>()
@@ -170,7 +168,8 @@ fn check_track_record(tab: BrowserTab, deals: [Deal], week: Int, end: Int) {
 
 test "the headline, the track record and the workings follow the dates through each quarter" {
   set_time_limit(5m)
-  (quarter, target, weeks) = quarters[each(0..4)]
+  (quarter, target) = quarters[each(0..4)]
+  weeks = model.newest_number(quarter)
   deals = invent_deals()
   tab = open_tab("/?from=1&to=1")
   tab.click("Q{quarter} 2026")

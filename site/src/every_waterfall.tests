@@ -3,6 +3,7 @@ import test_tabs { BrowserTab, css, open_tab }
 import ./company { invent_deals }
 import ./deals { Deal }
 import ./model { Story, day_of, end_of, outlook_in, stories_of, week_of, with_sign }
+import ./tables { cells_under }
 
 with test_tabs
 
@@ -75,7 +76,7 @@ fn check_page(
     .map(story => story.effect(odds))
   forecast = if is_history { "history’s forecast" } else { "the team’s figure" }
   expect tab.texts(css("#deals .effect")) == ["Effect on {forecast}: {with_sign(listed.sum())}"]
-  expect tab.texts(css("#deals tbody tr > :nth-child(11)"))
+  expect tab.texts(css("#deals {cells_under("Effect")}"))
     == listed[..min(listed.size, 10)].map(with_sign)
 }
 
@@ -83,7 +84,7 @@ test "the steps, the salespeople and the effects are right for both forecasts in
   set_time_limit(5m)
   deals = invent_deals()
   (quarter, explain) = (each(1, 2, 3, 4), each("team", "history"))
-  newest = if quarter == 4 { 11 } else { 13 }
+  newest = model.newest_number(quarter)
   tab = open_tab("/")
   for (query, chosen) in selections {
     tab.visit("/?quarter=q{quarter}&explain={explain}{query}")

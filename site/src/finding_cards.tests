@@ -2,6 +2,8 @@ import test_tabs { css, open_tab }
 
 with test_tabs
 
+// The stage is the one at the start. More deals reached Contract along the way, so $1,365k of the
+// money was there when it was lost.
 test "each finding gives its share, and shows its deals in place of any others" {
   tab = open_tab("/?stage=demo")
   expect tab.texts(css(".findings button")) == [
@@ -32,11 +34,4 @@ test "there's no finding about something that didn't happen" {
   expect tab.count(css(".findings button")) == 1
   tab.visit("/?quarter=q1&from=13")
   expect tab.count(css(".findings button")) == 0
-}
-
-// More deals reached Contract along the way, so $1,365k of the money was there when it was lost.
-test "the finding about a stage says that it's the stage at the start" {
-  tab = open_tab("/")
-  expect tab.texts(css(".findings .tone-lost"))
-    == ["58% of the $1,738k lost was at Contract at the start. Show these deals"]
 }

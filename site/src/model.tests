@@ -22,6 +22,11 @@ pub fn week_of(quarter: Int, number: Int) -> Int { 52 + 13 * (quarter - 1) + num
 // The 13th Friday of a quarter of 2026. Below, the chosen quarter is always given by this `end`.
 pub fn end_of(quarter: Int) -> Int { week_of(quarter, 13) }
 
+// The number of a quarter's newest week. The records stop on December 11.
+pub fn newest_number(quarter: Int) -> Int {
+  if quarter == 4 { 11 } else { 13 }
+}
+
 fn entries_by(deal: Deal, week: Int) -> [Entry] {
   deal.entries[..(week - deal.opened + 1).clamp(0, deal.entries.size)]
 }

@@ -25,7 +25,7 @@ fn check_thumbs(tab: BrowserTab, quarter: Int, from: Int, to: Int) {
 test "each thumb has its own date at every stop, however it got there" {
   set_time_limit(5m)
   quarter = each(1, 2, 3, 4)
-  last = if quarter == 4 { 11 } else { 13 }
+  last = model.newest_number(quarter)
   tab = open_tab("/?from=0&to=0")
   tab.click("Q{quarter} 2026")
   check_thumbs(tab, quarter, 0, 0)

@@ -1,30 +1,36 @@
 import test_tabs { BrowserTab, css, open_tab }
+import ./tables { read_workings }
 
 with test_tabs
 
-fn read_column(tab: BrowserTab, number: Int) -> Text {
-  tab.texts(css(".workings tbody tr > :nth-child({number})")).filter(text => text != "").join(" | ")
-}
-
 test "the workings add up to both forecasts" {
   tab = open_tab("/")
-  expect read_column(tab, 2) == "$827,000 | $662,000 | $2,108,000 | $3,441,000"
+  expect tab.texts(css(".workings th")) == [
+    "Stage",
+    "Expected",
+    "Odds of closing this quarter",
+    "Really won",
+    "By history",
+    "By the team",
+  ]
+  expect read_workings(tab, "Expected") == ["$827,000", "$662,000", "$2,108,000", "$3,441,000"]
   expect tab.texts(css(".odds .tone-team")) == ["Team 15%", "Team 35%", "Team 60%", "Team 85%"]
   expect tab.texts(css(".odds .tone-history"))
     == ["History 2%", "History 11%", "History 26%", "History 46%"]
-  expect read_column(tab, 4) == "2 of 85 | 17 of 154 | 51 of 193 | 104 of 226"
-  expect read_column(tab, 5)
-    == "$19,458 | $73,077 | $557,036 | $1,583,469 | $570,857 | $1,898,000 | $4,701,897"
-  expect read_column(tab, 6)
-    == "$124,050 | $231,700 | $1,264,800 | $2,924,850 | $0 | $1,898,000 | $6,443,400"
+  expect read_workings(tab, "Really won") == ["2 of 85", "17 of 154", "51 of 193", "104 of 226"]
+  expect read_workings(tab, "By history")
+    == ["$19,458", "$73,077", "$557,036", "$1,583,469", "$570,857", "$1,898,000", "$4,701,897"]
+  expect read_workings(tab, "By the team")
+    == ["$124,050", "$231,700", "$1,264,800", "$2,924,850", "$0", "$1,898,000", "$6,443,400"]
 }
 
 test "either snapshot's workings can be shown, and follow its date" {
   tab = open_tab("/")
   tab.click("As of Dec 11")
-  expect read_column(tab, 4) == "0 of 15 | 0 of 38 | 1 of 50 | 17 of 83"
+  expect read_workings(tab, "Really won") == ["0 of 15", "0 of 38", "1 of 50", "17 of 83"]
   tab.click("Q2 2026")
-  expect read_column(tab, 4) == "No history | No history | No history | No history"
+  expect read_workings(tab, "Really won")
+    == ["No history", "No history", "No history", "No history"]
 }
 
 test "each stage's odds are drawn to scale" {
