@@ -14,6 +14,7 @@ const contrast = { name: "touch in high contrast", touch: true, forced: true };
 
 const scenes = [
   [mouse, "/"],
+  [mouse, "/?quarter=q2&source=expected&sink=open&delays=often"],
   [touch, "/", showMostRows],
   [mouse, `/?quarter=q1&from=0&explain=history&${wordiest}`],
   [touch, `/?quarter=q3&from=0&explain=history&${wordiest}`],

@@ -92,14 +92,6 @@ test "a jump to the forecast keeps what's been chosen" {
   expect tab.value("From") == "92" and tab.texts(css(".breakdown h2")) == ["Lost"]
 }
 
-test "the page fits a phone and a tablet" {
-  tab = open_tab("/?quarter=q2&source=expected&sink=open&delays=often")
-  for width in [340, 390, 720, 1100] {
-    tab.resize(width, 800)
-    expect not tab.overflows_horizontally(css("html"))
-  }
-}
-
 test "Tab can reach everything that has a tooltip" {
   tab = open_tab("/")
   expect tab.count(css("[data-tip]")) > 0

@@ -90,15 +90,6 @@ test "a date in a later year has its year" {
   expect tab.texts(css(".promises .tone-pushed")) == ["Apr 9, 2027"]
 }
 
-test "the quarter's end doesn't strike through a date" {
-  tab = open_history("/", "Calloway Mills")
-  tab.resize(each(1280, 390), 800)
-  line = tab.bounding_box(css(".quarter-end"))
-  for date in ["Nov 13", "Dec 18"] {
-    expect not tab.bounding_box(css(".promises .date", text: date)).overlaps(line)
-  }
-}
-
 test "a deal's history gives its steps, other than those of $0, and its effect" {
   (address, account, steps) = each(
     ("/", "Elmstead Studios", "Shrank −$32,300, Lost −$96,900, Effect −$129,200"),

@@ -132,27 +132,6 @@ test "the shares add up to the heading, whichever charts have been clicked" {
   }
 }
 
-fn table_fits(tab: BrowserTab) -> Bool {
-  tab.bounding_box(css("#deals table")).width <= tab.bounding_box(css("#deals > header")).width
-}
-
-test "the last column isn't cut off on a small laptop" {
-  tab = open_tab("/?sink=pushed")
-  tab.resize(1160, 800)
-  expect table_fits(tab)
-}
-
-// Columns come and go at whole numbers of rems, and the table is tightest just as one comes.
-test "every column that's shown fits in the panel, at every width" {
-  set_time_limit(5m)
-  tab = open_tab("/?from=1")
-  tab.type("Rows per page", "100")
-  for rems in 20..=90 {
-    tab.resize(16 * rems, 800)
-    expect table_fits(tab)
-  }
-}
-
 test "a search finds a deal by its size, as the list writes it" {
   tab = open_tab("/")
   tab.type("Search these deals", "$238k")

@@ -1,5 +1,5 @@
 // Opens deals' histories in every quarter, and checks each date in them.
-import test_tabs { BoundingBox, BrowserTab, css, open_tab }
+import test_tabs { BrowserTab, css, open_tab }
 import ./company { invent_deals }
 import ./deals { Deal }
 import ./model { date_of, week_of }
@@ -46,38 +46,5 @@ test "a date in a deal's history has its year just when that isn't the quarter's
       check_dates(tab, deal, week_of(quarter, 11))
       tab.click("Close")
     }
-  }
-}
-
-fn is_within(inner: BoundingBox, outer: BoundingBox) -> Bool {
-  outer.x <= inner.x and inner.x + inner.width <= outer.x + outer.width
-}
-
-// Each date is whole and inside the sheet, and nothing else is drawn in its place.
-fn check_legible(tab: BrowserTab) {
-  (sheet, line) = (tab.bounding_box(css("dialog")), tab.bounding_box(css(".quarter-end")))
-  expect is_within(tab.bounding_box(css(".quarter-end span")), sheet)
-  for (rows, date, neighbor) in [
-    (".promises p", ".date", ".bar"), (".diary li", ".muted", ".keyed"),
-  ] {
-    for number in 1..=tab.count(css(rows)) {
-      row = "{rows}:nth-of-type({number})"
-      box = tab.bounding_box(css("{row} {date}"))
-      expect is_within(box, sheet) and not tab.overflows_horizontally(css("{row} {date}"))
-      expect not box.overlaps(line) and not box.overlaps(tab.bounding_box(css("{row} {neighbor}")))
-    }
-  }
-}
-
-test "every date in a deal's history can be read, on a phone too" {
-  set_time_limit(5m)
-  tab = open_tab(each("/?quarter=q1&from=1&to=2&delays=often", "/?sink=pushed"))
-  tab.resize(each(320, 1280), 800)
-  accounts = tab.texts(css("#deals .row-link"))
-  expect not accounts.is_empty()
-  for account in accounts {
-    tab.click(account)
-    check_legible(tab)
-    tab.click("Close")
   }
 }

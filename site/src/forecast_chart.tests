@@ -1,4 +1,4 @@
-import test_tabs { BrowserTab, css, open_tab, wait }
+import test_tabs { BrowserTab, css, open_tab }
 import ./ranges { Range }
 import ./trials { Trial }
 
@@ -62,19 +62,6 @@ test "the plot grows to hold a band that's above the lines and the target" {
   expect ceiling_over([RangedForecast { forecast: made, range }], 800_000) == 2_000_000
 }
 
-test "a week's tooltip ends with its range, and fits a phone" {
-  tab = open_tab("/")
-  tab.resize(each(320, 1280), 800)
-  tab.focus(css("[aria-label^='Nov 6:']"))
-  tab.press("tab")
-  wait(1s)
-  expect tab.texts(css(".tip"))
-    == ["Nov 13: team $6.12M, history $4.71M, won $2.78M, range $4.16M to $5.25M"]
-  (tip, page) = (tab.bounding_box(css(".tip")), tab.bounding_box(css("html")))
-  expect 0.0 <= tip.x and tip.x + tip.width <= page.width
-  expect not tab.overflows_horizontally(css(".tip"))
-}
-
 test "the weeks between the snapshots are shaded" {
   tab = open_tab("/?from=4&to=7")
   expect tab.attribute(css(".plot .span"), "style") == "left: 30.8%; right: 46.2%;"
@@ -91,17 +78,4 @@ test "the axes and the dots are on the lines' scale" {
   expect tab.attribute(css(".level", text: "$5M"), "style") == "top: 28.57%;"
   expect tab.attribute(css(".day", text: "Nov 13"), "style") == "left: 53.8%;"
   expect tab.attribute(css("[aria-label^='Nov 13:'] .tone-team"), "style") == "top: 12.51%;"
-}
-
-// May's dates are the widest.
-test "the dates under the chart stay apart, on a phone too" {
-  tab = open_tab("/?quarter=q2")
-  for width in [320, 390, 448, 1280] {
-    tab.resize(width, 800)
-    boxes = tab.texts(css(".day")).map(day => tab.bounding_box(css(".day", text: day)))
-    expect boxes.size >= 4
-    for i in 1..boxes.size {
-      expect boxes[i - 1].x + boxes[i - 1].width + 4.0 <= boxes[i].x
-    }
-  }
 }

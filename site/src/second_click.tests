@@ -1,4 +1,5 @@
-// A second click in the same spot undoes the first.
+// A second click in the same spot undoes the first. Every check that a choice moves nothing is
+// here.
 import random
 import test_tabs { BrowserTab, css }
 import ./deals { Owner, Stage }
@@ -74,9 +75,9 @@ test "nothing that can be chosen moves, whatever is chosen" {
 }
 
 // A heading is about to wrap at only a few widths, which drawn cases would seldom hit.
-test "the wordiest choices and the findings move nothing, at any width" {
+test "the wordiest choices, a step, a salesperson and the findings move nothing, at any width" {
   set_time_limit(5m)
-  widths = List.filled_by(30, i => 320 + i * (i + 10))
+  widths = List.filled_by(30, i => 320 + i * (i + 10)) + [390, 704, 1280]
   tab = open_screen("/", 320, each(Pointer.mouse, :finger))
   var unchosen = List<List<Text>>()
   for width in widths {
@@ -87,6 +88,8 @@ test "the wordiest choices and the findings move nothing, at any width" {
   for choice in [
     "source=expected&sink=open&owner=tom&stage=discovery&delays=often",
     "source=new&sink=open&detail=advanced&owner=marcus&stage=contract&delays=zero",
+    "sink=lost",
+    "owner=marcus",
     "sink=pushed&owner=marcus",
     "sink=lost&stage=contract",
     "sink=open&delays=often",

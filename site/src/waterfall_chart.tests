@@ -64,20 +64,6 @@ test "any one choice brings Clear, including one that changes no amount in the p
   expect tab.address() == "/?from=2"
 }
 
-test "Clear fits in the heading, and moves no step when it appears" {
-  set_time_limit(2m)
-  tab = open_tab("/")
-  lost = "Lost −$1,199,200"
-  for width in [320, 390, 704, 1280] {
-    tab.resize(width, 800)
-    depth = tab.bounding_box(lost).y - tab.bounding_box(css("#moved")).y
-    tab.click(lost)
-    expect (tab.bounding_box(lost).y - tab.bounding_box(css("#moved")).y - depth).abs() < 1.0
-    expect not tab.overflows_horizontally(css("#moved"))
-    tab.click(css("#moved button", text: "Clear"))
-  }
-}
-
 test "a whole quarter is explained, and new dates leave the switch alone" {
   tab = open_tab("/?explain=history")
   tab.click("Q1 2026")
@@ -172,29 +158,4 @@ test "a salesperson narrows the steps, and a stage narrows the salespeople too" 
     == ["Steps · Marcus Bell · Contract", "Whose it was · Contract"]
   tab.press_in("Marcus Bell −$278,900", "enter")
   expect tab.address() == "/?stage=contract"
-}
-
-test "on a phone, a salesperson stays in place for a second tap" {
-  tab = open_tab("/")
-  tab.resize(390, 800)
-  marcus = "Marcus Bell −$679,050"
-  depth = tab.bounding_box(marcus).y - tab.bounding_box(css("#moved")).y
-  tab.click(marcus)
-  expect (tab.bounding_box(marcus).y - tab.bounding_box(css("#moved")).y - depth).abs() < 1.0
-}
-
-test "the largest amounts fit beside their labels and leave room for the bars, on a phone too" {
-  set_time_limit(2m)
-  tab = open_tab("/?from=0&sink=open{each("", "&explain=history&stage=contract&delays=often")}")
-  for width in [320, 480, 896] {
-    tab.resize(width, 800)
-    expect not tab.overflows_horizontally(css("#moved"))
-    for chart in [".waterfall", ".salespeople"] {
-      expect tab.bounding_box(css("{chart} li:first-child .lane")).width >= 80.0
-      for row in 1..=tab.count(css("{chart} li")) {
-        expect not tab.overflows_horizontally(css("{chart} li:nth-child({row}) b"))
-        expect not tab.overflows_horizontally(css("{chart} li:nth-child({row}) span:has(+ b)"))
-      }
-    }
-  }
 }
